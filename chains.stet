@@ -3,6 +3,7 @@
 
 pub module
 
-part dag
+part dag, network, unordered, proofs/reach
 
 import graph
+import ./transport

@@ -1,0 +1,41 @@
+// Turns a graph into a transport problem.
+//
+// Say that each node needs some machines. Its entrance demands that many, and its exit then
+// supplies them to later nodes, along the edges. Any demand that isn't met takes new machines, so
+// meeting the most demand takes the fewest. A machine may also pass through a node that doesn't
+// need it, which is why the transitive closure is never built.
+
+part of chains
+
+// Where a node is in relation to an unordered set.
+type Side = before | within | after
+
+// How many machines go along each edge, and a minimum cut that shows why fewer wouldn't do.
+type Traffic { flows: List<i128>, sides: List<Side> }
+
+fn Dag.entrance(self, node: Int) -> Int { 2 * @ranks[node] }
+fn Dag.exit(self, node: Int) -> Int { 2 * @ranks[node] + 1 }
+
+// Gives each node at least as many machines as its weight, with the fewest machines in all.
+fn Dag.least_traffic(self, weights: [Int]) -> Traffic {
+  require weights.size == @node_count
+  claim result.sides.size == @node_count
+
+  // The edges come first, so that the solver tries them before it passes through a node. In the
+  // other order it takes quadratic time on some deep graphs.
+  var arcs = @edges.map(((from, to)) => (@exit(from), @entrance(to)))
+  var balances = List.filled(2 * @node_count, i128(0))
+  for node, weight in weights {
+    arcs.push((@entrance(node), @exit(node)))
+    balances[@entrance(node)] = -max(weight, 0)
+    balances[@exit(node)] = max(weight, 0)
+  }
+
+  routing = transport.route(balances, arcs)
+  sides = List<Side>.filled_by(@node_count, node => {
+    if routing.leads_to_demand[@exit(node)] { return :before }
+    if routing.leads_to_demand[@entrance(node)] and weights[node] > 0 { :within } else { :after }
+  })
+
+  Traffic { flows: routing.flows[..@edges.size], sides }
+}

@@ -1,0 +1,54 @@
+import chains { Dag, WeightedSet }
+import random
+import ./model { Sample }
+
+test "one heavy node outweighs the several that it reaches" {
+  dag = Dag.new(4, [(0, 1), (0, 2), (0, 3)])
+  expect dag.heaviest_unordered([10, 3, 3, 3]) == WeightedSet { nodes: [0], weight: 10 }
+  expect dag.heaviest_unordered([8, 3, 3, 3]) == WeightedSet { nodes: [1, 2, 3], weight: 9 }
+}
+
+test "a node that's never chosen still orders its neighbors" {
+  dag = Dag.new(3, [(0, 1), (1, 2)])
+  weights = [4, each(0, -1, Int.min_value()), 5]
+  expect dag.heaviest_unordered(weights) == WeightedSet { nodes: [2], weight: 5 }
+}
+
+test "with nothing worth choosing, the set is empty" {
+  nothing = WeightedSet { nodes: [], weight: 0 }
+  expect Dag.new(0, []).heaviest_unordered([]) == nothing
+  expect Dag.new(3, [(0, 1)]).heaviest_unordered([0, -2, 0]) == nothing
+}
+
+test "a total that's too large for an Int is exact" {
+  most = Int.max_value()
+  dag = Dag.new(7, [(0, 3), (1, 3), (2, 3), (3, 4), (3, 5), (3, 6)])
+  heaviest = dag.heaviest_unordered([most, most, most - 1, 1, most, most, most])
+  expect heaviest == WeightedSet { nodes: [4, 5, 6], weight: 3 * i128(most) }
+}
+
+fn check_heaviest(sample: Sample, weights: [Int]) {
+  heaviest = Dag.new(sample.node_count, sample.edges).heaviest_unordered(weights)
+  reachability = sample.reachability()
+  expect reachability.is_unordered(heaviest.nodes)
+  expect heaviest.nodes.is_sorted() and heaviest.nodes.all(node => weights[node] > 0)
+  expect heaviest.weight == model.total_weight(heaviest.nodes, weights)
+  expect heaviest.weight == reachability.heaviest_weight(weights)
+}
+
+test "every graph of four nodes, with ties and zeros among its weights" {
+  weights = [each(0..3), each(0..3), each(0..3), each(0..3)]
+  for sample in model.all_samples(4) { check_heaviest(sample, weights) }
+}
+
+test "random graphs with small weights" (seed: u32) {
+  var rng = random.new(seed)
+  sample = model.random_sample(edit rng, 12)
+  check_heaviest(sample, List.filled_by(sample.node_count, _ => rng.between(-3, 9)))
+}
+
+test "random graphs with any weights" (seed: u32, weights: [Int; 10]) {
+  var rng = random.new(seed)
+  sample = model.random_sample(edit rng, 10)
+  check_heaviest(sample, weights[..sample.node_count])
+}

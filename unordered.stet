@@ -1,0 +1,62 @@
+// Sets of nodes of which none reaches another.
+
+part of chains
+
+// Some nodes in ascending order, and their total weight, which may be too large for an Int.
+pub data WeightedSet { nodes: List<Int>, weight: i128 }
+
+// Whether these are different nodes of the graph, and none of them reaches another.
+pub spec fn Dag.is_unordered(self, nodes: [Int]) -> Bool {
+  nodes.all_distinct(node => node)
+    and (every node in nodes { @has_node(node) })
+    and every from in nodes {
+      every to in nodes { not @reaches(from, to) }
+    }
+}
+
+// The total weight of some nodes. A number that isn't a node weighs nothing.
+pub spec fn weight_of(nodes: [Int], weights: [Int]) -> Int {
+  nodes.sum(node => weights.get(node) else 0)
+}
+
+// Finds the heaviest set of nodes of which none reaches another, given a weight for each node. A
+// node whose weight isn't positive is never chosen.
+pub fn Dag.heaviest_unordered(self, weights: [Int]) -> WeightedSet {
+  require weights.size == @node_count
+  claim @is_unordered(result.nodes)
+  claim result.weight == weight_of(result.nodes, weights)
+
+  traffic = @least_traffic(weights)
+  nodes = @nodes_within(traffic.sides)
+  var weight: i128 = 0
+  for node in nodes { weight += weights[node] }
+  WeightedSet { nodes, weight }
+}
+
+// Whether every edge starts before the set, or ends after it.
+fn Dag.is_cut(self, sides: [Side]) -> Bool {
+  sides.size == @node_count
+    and @edges.all(edge => sides[edge.0] == :before or sides[edge.1] == :after)
+}
+
+// Returns the set that the solver proposed, once it's been checked.
+fn Dag.nodes_within(self, sides: [Side]) -> List<Int> {
+  claim @is_unordered(result)
+
+  if not @is_cut(sides) { panic("the solver's set isn't unordered") }
+  var nodes = List<Int>()
+  for node, side in sides {
+    invariant every member in nodes { 0 <= member < node and sides[member] == :within }
+    invariant nodes.all_distinct(member => member)
+
+    if side == :within { nodes.push(node) }
+  }
+
+  prove every from in nodes {
+    every to in nodes { not @reaches(from, to) }
+  } by {
+    stays_after(self, sides, from, to)
+  }
+
+  nodes
+}
