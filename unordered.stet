@@ -19,17 +19,26 @@ pub spec fn weight_of(nodes: [Int], weights: [Int]) -> Int {
   nodes.sum(node => weights.get(node) else 0)
 }
 
+// Whether every unordered set weighs at most this much.
+pub spec fn Dag.none_is_heavier(self, limit: Int, weights: [Int]) -> Bool {
+  every nodes: List<Int> {
+    if @is_unordered(nodes) { weight_of(nodes, weights) <= limit }
+  }
+}
+
 // Finds the heaviest set of nodes of which none reaches another, given a weight for each node. A
 // node whose weight isn't positive is never chosen.
 pub fn Dag.heaviest_unordered(self, weights: [Int]) -> WeightedSet {
   require weights.size == @node_count
   claim @is_unordered(result.nodes)
   claim result.weight == weight_of(result.nodes, weights)
+  claim @none_is_heavier(result.weight, weights)
 
   traffic = @least_traffic(weights)
   nodes = @nodes_within(traffic.sides)
   var weight: i128 = 0
   for node in nodes { weight += weights[node] }
+  if weight != @machines_needed(weights, traffic.flows) { panic("the solver's set is too light") }
   WeightedSet { nodes, weight }
 }
 
@@ -59,4 +68,39 @@ fn Dag.nodes_within(self, sides: [Side]) -> List<Int> {
   }
 
   nodes
+}
+
+// How many machines it takes to send these numbers along the edges, and give each node as many as
+// its weight. No machine visits two nodes of an unordered set, so no such set can weigh more.
+fn Dag.machines_needed(self, weights: [Int], flows: [i128]) -> i128 {
+  require weights.size == @node_count, flows.size == @edges.size, flows.all(flow => flow >= 0)
+  claim @none_is_heavier(result, weights)
+
+  var arriving = List.filled(@node_count, i128(0)), leaving = List.filled(@node_count, i128(0))
+  var moves: i128 = 0
+  for at, (from, to) in @edges {
+    invariant moves == flows[..at].sum()
+    invariant every node in 0..@node_count { arriving[node] == inflow(@edges, flows, at, node) }
+    invariant every node in 0..@node_count { leaving[node] == outflow(@edges, flows, at, node) }
+
+    leaving[from] += flows[at]
+    arriving[to] += flows[at]
+    moves += flows[at]
+  }
+
+  // A machine makes one more visit than it makes moves.
+  var visits: i128 = 0
+  for node in 0..@node_count {
+    invariant visits == range_list(0, node).sum(each => load(self, weights, flows, each))
+
+    visits += max(i128(weights[node]), max(arriving[node], leaving[node]))
+  }
+
+  prove every nodes: List<Int> {
+    if @is_unordered(nodes) { weight_of(nodes, weights) <= visits - moves }
+  } by {
+    machines_outweigh(self, weights, flows, nodes)
+  }
+
+  visits - moves
 }
