@@ -79,3 +79,30 @@ pub fn total_weight(nodes: [Int], weights: [Int]) -> i128 {
   for node in nodes { total += weights[node] }
   total
 }
+
+// Whether each node is in exactly one sequence, and each member can follow the one before it.
+pub fn Relation.is_cover(self, sequences: [List<Int>]) -> Bool {
+  sequences.flat_map(sequence => copy sequence).sorted()
+      == List.filled_by(@holds.size, node => node)
+    and sequences.all(sequence => {
+      not sequence.is_empty()
+        and every at in 1..sequence.size { @holds[sequence[at - 1]][sequence[at]] }
+    })
+}
+
+// Tries every way to choose which node follows which. Each node that follows none starts a
+// sequence.
+pub fn Relation.fewest_sequences(self) -> Int {
+  // The sets of nodes, as bits, that could follow the nodes so far.
+  var followers = Set.of([0])
+  for row in @holds {
+    for taken in followers.keys() {
+      for to, can_follow in row {
+        if can_follow { followers.add(taken | (1 << to)) }
+      }
+    }
+  }
+
+  most = followers.map(taken => Int(u64(taken).count_ones())).max() else panic("0 is there")
+  @holds.size - most
+}

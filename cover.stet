@@ -1,0 +1,162 @@
+// Covering a graph with chains.
+
+part of chains
+
+// The fewest chains that cover a graph, and as many nodes of which none reaches another. No chain
+// can hold two of those nodes, so there can't be fewer chains, or a larger unordered set.
+//
+// The chains are in ascending order of their first nodes, and the unordered nodes are ascending
+// too.
+pub data ChainCover { chains: List<List<Int>>, unordered: List<Int> }
+
+// Whether each node appears exactly once, nothing else appears, and no sequence is empty.
+pub spec fn Dag.is_partition(self, sequences: [List<Int>]) -> Bool {
+  (every sequence in sequences { not sequence.is_empty() })
+    and (every sequence in sequences {
+      every node in sequence { @has_node(node) }
+    })
+    and every node in 0..@node_count { appearances(sequences, node) == 1 }
+}
+
+pub spec fn appearances(sequences: [List<Int>], node: Int) -> Int {
+  sequences.sum(sequence => sequence.count_of(node))
+}
+
+// Whether each member reaches the next.
+pub spec fn Dag.is_chain(self, nodes: [Int]) -> Bool {
+  every at in 1..nodes.size { @reaches(nodes[at - 1], nodes[at]) }
+}
+
+pub spec fn Dag.is_chain_cover(self, chains: [List<Int>]) -> Bool {
+  @is_partition(chains) and every chain in chains { @is_chain(chain) }
+}
+
+// Splits the nodes into the fewest chains, in which each member reaches the next by one or more
+// edges. It also finds a largest unordered set.
+pub fn Dag.fewest_chains(self) -> ChainCover {
+  claim @is_chain_cover(result.chains)
+  claim @is_unordered(result.unordered)
+  claim result.chains.size == result.unordered.size
+
+  traffic = @least_traffic(List.filled(@node_count, 1))
+  chains = @link_up(@previous_jobs(traffic.flows))
+  unordered = @nodes_within(traffic.sides)
+  if chains.size != unordered.size { panic("the solver's chains aren't the fewest") }
+  ChainCover { chains, unordered }
+}
+
+// Follows the machines through the graph, and has one of those that visit each node run it. Returns
+// the node that each one's machine ran just before it, if any.
+fn Dag.previous_jobs(self, flows: [i128]) -> List<Int?> {
+  claim result.size == @node_count
+  claim every node, previous in result {
+    if previous is some(job) { @reaches(job, node) }
+  }
+
+  departures = @edges_with_flow(flows)
+  var previous_jobs = List<Int?>.filled(@node_count, none)
+
+  // The machines that have arrived at each node. A machine is known by the last node that it ran.
+  var waiting = List.filled(@node_count, List<Int>())
+  for node in @order {
+    invariant every to, jobs in waiting {
+      every job in jobs { @reaches(job, to) }
+    }
+
+    invariant every to, previous in previous_jobs {
+      if previous is some(job) { @reaches(job, to) }
+    }
+
+    var machines = replace(edit waiting[node], [])
+    previous_jobs[node] = machines.pop()
+    machines.push(node)
+    for edge in departures[node] {
+      invariant every to, jobs in waiting {
+        every job in jobs { @reaches(job, to) }
+      }
+
+      invariant every job in machines { job == node or @reaches(job, node) }
+
+      to = @edges[edge].1
+      prove every job in machines { @reaches(job, to) }
+      merge(edit waiting[to], detach(edit machines, Int(flows[edge])))
+    }
+  }
+
+  previous_jobs
+}
+
+// For each node, the indexes of the edges from it that have any flow.
+fn Dag.edges_with_flow(self, flows: [i128]) -> List<List<Int>> {
+  claim result.size == @node_count
+  claim every node, edges in result {
+    every edge in edges { 0 <= edge < @edges.size and @edges[edge].0 == node }
+  }
+
+  var by_node = List.filled(@node_count, List<Int>())
+  for edge, (from, _) in @edges {
+    if flows[edge] > 0 { by_node[from].push(edge) }
+  }
+
+  by_node
+}
+
+// Removes some of the items, and returns them. This and merge only move the smaller part, so that a
+// crowd of machines can go down a long path without being copied at each step.
+fn detach(edit items: List<Int>, count: Int) -> List<Int> {
+  require 0 <= count <= items.size
+  claim every item in result { (old items).has(item) }
+  claim every item in items { (old items).has(item) }
+
+  if 2 * count <= items.size { return items.split_off(items.size - count) }
+  rest = items.split_off(count)
+  replace(edit items, rest)
+}
+
+fn merge(edit items: List<Int>, take more: List<Int>) {
+  claim every item in items { (old items).has(item) or (old more).has(item) }
+
+  if more.size > items.size { swap(edit items, edit more) }
+  items.extend(more)
+}
+
+// Puts each node just after its previous one, or at the start of a sequence if it has none.
+fn Dag.link_up(self, previous: [Int?]) -> List<List<Int>> {
+  require previous.size == @node_count
+  claim @is_partition(result)
+  claim every sequence in result { follows_links(sequence, previous) }
+
+  var sequences = List<List<Int>>(), sequence_of = List.filled(@node_count, 0)
+  for rank, node in @order {
+    invariant every sequence in sequences {
+      not sequence.is_empty() and follows_links(sequence, previous)
+    }
+
+    invariant every sequence in sequences {
+      every member in sequence { @has_node(member) }
+    }
+
+    invariant every other in 0..@node_count {
+      appearances(sequences, other) == if @ranks[other] < rank { 1 } else { 0 }
+    }
+
+    if previous[node] is some(before) {
+      sequence_of[node] = sequence_of[before]
+      edit sequence = sequences[sequence_of[node]]
+      if sequence.last() != before { panic("two nodes follow the same one") }
+      sequence.push(node)
+    } else {
+      sequence_of[node] = sequences.size
+      sequences.push([node])
+    }
+  }
+
+  sequences.sort_by_int(sequence => sequence[0])
+  sequences
+}
+
+spec fn follows_links(sequence: [Int], previous: [Int?]) -> Bool {
+  every at in 1..sequence.size {
+    0 <= sequence[at] < previous.size and previous[sequence[at]] == sequence[at - 1]
+  }
+}
