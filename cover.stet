@@ -38,6 +38,19 @@ pub fn Dag.fewest_chains(self) -> ChainCover {
   claim @is_unordered(result.unordered)
   claim result.chains.size == result.unordered.size
 
+  // Nobody could do better, on either count.
+  claim every other: List<List<Int>> {
+    if @is_chain_cover(other) { other.size >= result.chains.size }
+  } by {
+    cover_is_no_smaller(self, other, result.unordered)
+  }
+
+  claim every other: List<Int> {
+    if @is_unordered(other) { other.size <= result.unordered.size }
+  } by {
+    cover_is_no_smaller(self, result.chains, other)
+  }
+
   traffic = @least_traffic(List.filled(@node_count, 1))
   chains = @link_up(@previous_jobs(traffic.flows))
   unordered = @nodes_within(traffic.sides)
