@@ -3,7 +3,7 @@
 ## Open questions about the spec
 - **What goes with the chains in the stricter mode?** The spec only promises an equally large
   unordered set in the ordinary mode, and with direct edges there often isn't one. So that mode
-  returns a bottleneck as its evidence: some nodes that have too few direct successors between them.
+  returns a bottleneck as its evidence: some nodes that have too few direct predecessors to go round.
 - **May a weight be zero or negative?** The spec says "integer", so any Int is accepted. Such a node
   is never chosen, but it still orders the nodes around it.
 - **Which nodes "could all be active at once"?** Those of which none reaches another, by any number

@@ -3,7 +3,7 @@
 
 pub module
 
-part dag, network, unordered, cover, proofs/reach, proofs/weight, proofs/counting
+part dag, network, unordered, cover, paths, proofs/reach, proofs/weight, proofs/counting
 
 import graph
 import ./transport

@@ -80,7 +80,28 @@ fn leads_forward(edge: (Int, Int), ranks: [Int]) -> Bool {
   0 <= from < ranks.size and 0 <= to < ranks.size and ranks[from] < ranks[to]
 }
 
+// The nodes whose flags are set, in ascending order.
+fn flagged(flags: [Bool]) -> List<Int> {
+  claim result.all_distinct(node => node)
+  claim every node in result { 0 <= node < flags.size and flags[node] }
+  claim every node, is_set in flags {
+    if is_set { result.has(node) }
+  }
+
+  var nodes = List<Int>()
+  for node, is_set in flags {
+    if is_set { nodes.push(node) }
+  }
+
+  nodes
+}
+
 pub spec fn Dag.has_node(self, node: Int) -> Bool { 0 <= node < @node_count }
+
+// Whether these are all nodes of the graph, and none is repeated.
+pub spec fn Dag.is_node_set(self, nodes: [Int]) -> Bool {
+  nodes.all_distinct(node => node) and every node in nodes { @has_node(node) }
+}
 
 pub spec fn Dag.has_edge(self, from: Int, to: Int) -> Bool {
   any edge in @edges { edge.0 == from and edge.1 == to }

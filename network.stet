@@ -23,19 +23,29 @@ fn Dag.least_traffic(self, weights: [Int]) -> Traffic {
 
   // The edges come first, so that the solver tries them before it passes through a node. In the
   // other order it takes quadratic time on some deep graphs.
-  var arcs = @edges.map(((from, to)) => (@exit(from), @entrance(to)))
-  var balances = List.filled(2 * @node_count, i128(0))
-  for node, weight in weights {
-    arcs.push((@entrance(node), @exit(node)))
-    balances[@entrance(node)] = -max(weight, 0)
-    balances[@exit(node)] = max(weight, 0)
-  }
+  var arcs = @edge_arcs()
+  for node in 0..@node_count { arcs.push((@entrance(node), @exit(node))) }
 
-  routing = transport.route(balances, arcs)
+  routing = transport.route(@balances(weights), arcs)
   sides = List<Side>.filled_by(@node_count, node => {
     if routing.leads_to_demand[@exit(node)] { return :before }
     if routing.leads_to_demand[@entrance(node)] and weights[node] > 0 { :within } else { :after }
   })
 
   Traffic { flows: routing.flows[..@edges.size], sides }
+}
+
+// An arc for each edge, in the same order.
+fn Dag.edge_arcs(self) -> List<(Int, Int)> {
+  @edges.map(((from, to)) => (@exit(from), @entrance(to)))
+}
+
+fn Dag.balances(self, weights: [Int]) -> List<i128> {
+  var balances = List.filled(2 * @node_count, i128(0))
+  for node, weight in weights {
+    balances[@entrance(node)] = -max(weight, 0)
+    balances[@exit(node)] = max(weight, 0)
+  }
+
+  balances
 }

@@ -7,11 +7,9 @@ pub data WeightedSet { nodes: List<Int>, weight: i128 }
 
 // Whether these are different nodes of the graph, and none of them reaches another.
 pub spec fn Dag.is_unordered(self, nodes: [Int]) -> Bool {
-  nodes.all_distinct(node => node)
-    and (every node in nodes { @has_node(node) })
-    and every from in nodes {
-      every to in nodes { not @reaches(from, to) }
-    }
+  @is_node_set(nodes) and every from in nodes {
+    every to in nodes { not @reaches(from, to) }
+  }
 }
 
 // The total weight of some nodes. A number that isn't a node weighs nothing.
@@ -53,14 +51,7 @@ fn Dag.nodes_within(self, sides: [Side]) -> List<Int> {
   claim @is_unordered(result)
 
   if not @is_cut(sides) { panic("the solver's set isn't unordered") }
-  var nodes = List<Int>()
-  for node, side in sides {
-    invariant every member in nodes { 0 <= member < node and sides[member] == :within }
-    invariant nodes.all_distinct(member => member)
-
-    if side == :within { nodes.push(node) }
-  }
-
+  nodes = flagged(sides.map(side => side == :within))
   prove every from in nodes {
     every to in nodes { not @reaches(from, to) }
   } by {

@@ -31,10 +31,35 @@ proof fn chain_meets_set_once(dag: Dag, chain: [Int], nodes: [Int]) {
   }
 }
 
+// Any cover by paths has at least as many of them as a bottleneck has nodes to spare.
+proof fn paths_are_no_fewer(dag: Dag, paths: [List<Int>], bottleneck: Bottleneck) {
+  require dag.is_path_cover(paths), dag.is_bottleneck(bottleneck)
+  claim bottleneck.nodes.size - bottleneck.predecessors.size <= paths.size
+
+  members_add_up(dag, paths, bottleneck.nodes)
+  members_add_up(dag, paths, bottleneck.predecessors)
+  prove every path in paths {
+    members_in(path, bottleneck.nodes) <= 1 + members_in(path, bottleneck.predecessors)
+  } by {
+    path_meets_predecessors(dag, path, bottleneck)
+  }
+}
+
+// Unless it starts the path, each of a bottleneck's nodes comes just after one of its predecessors.
+proof fn path_meets_predecessors(dag: Dag, path: [Int], bottleneck: Bottleneck) {
+  require dag.is_path(path), dag.is_bottleneck(bottleneck), path.size > 0
+  decreases path.size
+  claim members_in(path, bottleneck.nodes)
+    <= 1 + members_in(path[..path.size - 1], bottleneck.predecessors)
+
+  if path.size > 1 {
+    path_meets_predecessors(dag, path[..path.size - 1], bottleneck)
+  }
+}
+
 // A partition shares out the nodes of any set among its sequences.
 proof fn members_add_up(dag: Dag, sequences: [List<Int>], nodes: [Int]) {
-  require dag.is_partition(sequences), nodes.all_distinct(node => node)
-  require every node in nodes { dag.has_node(node) }
+  require dag.is_partition(sequences), dag.is_node_set(nodes)
   claim sequences.sum(sequence => members_in(sequence, nodes)) == nodes.size
 
   prove every sequence in sequences {

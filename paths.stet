@@ -1,0 +1,87 @@
+// The stricter mode, which covers a graph with chains that use only direct edges.
+
+part of chains
+
+// The fewest paths that cover a graph, in ascending order of their first nodes, and a bottleneck
+// that shows why there can't be fewer.
+pub data PathCover { paths: List<List<Int>>, bottleneck: Bottleneck }
+
+// Some nodes, and all the nodes that have an edge to any of them, both in ascending order. Only one
+// node can follow each predecessor, so each of the others has to start a path.
+pub data Bottleneck { nodes: List<Int>, predecessors: List<Int> }
+
+// Whether each member has an edge to the next.
+pub spec fn Dag.is_path(self, nodes: [Int]) -> Bool {
+  every at in 1..nodes.size { @has_edge(nodes[at - 1], nodes[at]) }
+}
+
+pub spec fn Dag.is_path_cover(self, paths: [List<Int>]) -> Bool {
+  @is_partition(paths) and every path in paths { @is_path(path) }
+}
+
+// Whether every edge to one of the nodes comes from one of the predecessors.
+pub spec fn Dag.is_bottleneck(self, bottleneck: Bottleneck) -> Bool {
+  @is_node_set(bottleneck.nodes)
+    and @is_node_set(bottleneck.predecessors)
+    and every edge in @edges {
+      if bottleneck.nodes.has(edge.1) { bottleneck.predecessors.has(edge.0) }
+    }
+}
+
+// Splits the nodes into the fewest paths, in which each member has an edge to the next. That may
+// take more sequences than fewest_chains does.
+pub fn Dag.fewest_paths(self) -> PathCover {
+  claim @is_path_cover(result.paths)
+  claim @is_bottleneck(result.bottleneck)
+  claim result.paths.size == result.bottleneck.nodes.size - result.bottleneck.predecessors.size
+
+  // Nobody could do with fewer.
+  claim every other: List<List<Int>> {
+    if @is_path_cover(other) { other.size >= result.paths.size }
+  } by {
+    paths_are_no_fewer(self, other, result.bottleneck)
+  }
+
+  // No arc passes through a node, so this is a maximum matching of exits to entrances.
+  routing = transport.route(@balances(List.filled(@node_count, 1)), @edge_arcs())
+  paths = @link_up(@direct_previous_jobs(routing.flows))
+  bottleneck =
+    @bottleneck_at(List.filled_by(@node_count, node => routing.leads_to_demand[@entrance(node)]))
+  if paths.size != bottleneck.nodes.size - bottleneck.predecessors.size {
+    panic("the solver's paths aren't the fewest")
+  }
+
+  PathCover { paths, bottleneck }
+}
+
+// Returns the node that each one directly follows, if any. The solver may leave spare machines at a
+// node's entrance, and then any of them will do.
+fn Dag.direct_previous_jobs(self, flows: [i128]) -> List<Int?> {
+  claim result.size == @node_count
+  claim every node, previous in result {
+    if previous is some(job) { @has_edge(job, node) }
+  }
+
+  var previous_jobs = List<Int?>.filled(@node_count, none)
+  for edge, (from, to) in @edges {
+    if flows[edge] > 0 { previous_jobs[to] = from }
+  }
+
+  previous_jobs
+}
+
+fn Dag.bottleneck_at(self, is_member: [Bool]) -> Bottleneck {
+  require is_member.size == @node_count
+  claim @is_bottleneck(result)
+
+  var is_predecessor = List.filled(@node_count, false)
+  for at, (from, to) in @edges {
+    invariant every edge in @edges[..at] {
+      if is_member[edge.1] { is_predecessor[edge.0] }
+    }
+
+    if is_member[to] { is_predecessor[from] = true }
+  }
+
+  Bottleneck { nodes: flagged(is_member), predecessors: flagged(is_predecessor) }
+}
