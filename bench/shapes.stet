@@ -1,0 +1,102 @@
+// Large graphs of the shapes that tend to slow a flow solver down. Each has about `size` nodes.
+
+import random
+
+pub data Shape { node_count: Size, edges: List<(Int, Int)> }
+
+pub fn path(size: Size) -> Shape { grid(1, size) }
+
+pub fn grid(rows: Size, columns: Size) -> Shape {
+  var edges = List<(Int, Int)>()
+  for node in 0..rows * columns {
+    if (node + 1) % columns != 0 { edges.push((node, node + 1)) }
+    if node >= columns { edges.push((node - columns, node)) }
+  }
+
+  Shape { node_count: rows * columns, edges }
+}
+
+// Each node has edges to some random ones among the next `span`.
+pub fn band(size: Size, span: Size, degree: Size) -> Shape {
+  var rng = random.new(1), edges = List<(Int, Int)>()
+  for node in 0..size - 1 {
+    for _ in 0..degree {
+      edges.push((node, node + 1 + rng.below(min(span, size - 1 - node))))
+    }
+  }
+
+  Shape { node_count: size, edges }
+}
+
+// Each node has edges to some random ones in the next layer.
+pub fn layers(size: Size, width: Size, degree: Size) -> Shape {
+  var rng = random.new(2), edges = List<(Int, Int)>()
+  for node in 0..size - width {
+    for _ in 0..degree {
+      edges.push((node, (node / width + 1) * width + rng.below(width)))
+    }
+  }
+
+  Shape { node_count: size, edges }
+}
+
+// A third of the nodes lead to a long neck, which leads to another third. Every chain has to pass
+// through the neck, whose layers are joined completely.
+pub fn hourglass(size: Size, neck_width: Size) -> Shape {
+  third = size / 3 / neck_width * neck_width
+  var edges = List<(Int, Int)>()
+  for node in 0..third {
+    edges.push((node, third + node % neck_width))
+    edges.push((2 * third - 1 - node % neck_width, 2 * third + node))
+  }
+
+  for node in third..2 * third - neck_width {
+    for k in 0..neck_width { edges.push((node, (node / neck_width + 1) * neck_width + k)) }
+  }
+
+  Shape { node_count: 3 * third, edges }
+}
+
+// A path that sources join all along its first half, and sinks leave all along its second.
+pub fn comb(size: Size) -> Shape {
+  spine = size / 2
+  var edges = path(spine).edges
+  for node in 0..spine {
+    edges.push(if node < spine / 2 { (spine + node, node) } else { (node, spine + node) })
+  }
+
+  Shape { node_count: 2 * spine, edges }
+}
+
+// Some hidden chains, with random edges between them.
+pub fn braid(size: Size, width: Size, degree: Size) -> Shape {
+  var rng = random.new(3), edges = band(size, size, degree).edges
+  var ends = List.filled_by(width, node => node)
+  for node in width..size {
+    edges.push((replace(edit ends[rng.below(width)], node), node))
+  }
+
+  Shape { node_count: size, edges }
+}
+
+// The subsets of a set, each with an edge to those that have one more member.
+pub fn subsets(members: Size) -> Shape {
+  var edges = List<(Int, Int)>()
+  for set in 0..1 << members {
+    for member in 0..members {
+      if set & (1 << member) == 0 { edges.push((set, set | (1 << member))) }
+    }
+  }
+
+  Shape { node_count: 1 << members, edges }
+}
+
+// The numbers from 1 to size, each with an edge to its multiples.
+pub fn divisors(size: Size) -> Shape {
+  var edges = List<(Int, Int)>()
+  for number in 1..=size {
+    for times in 2..=size / number { edges.push((number - 1, number * times - 1)) }
+  }
+
+  Shape { node_count: size, edges }
+}
