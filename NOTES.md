@@ -19,3 +19,9 @@
 5. No set that could be active at once weighs more than the heaviest set, and its weight is exact.
 6. A graph with a cycle, or with an edge to a node that isn't there, is refused, and any other graph
    that fits gets an answer.
+
+## Other rules
+- An edge from a node to itself is a cycle of one node.
+- A graph with several faults is refused for the first of these: its size, its first edge to a missing
+  node, a cycle. The cycle that's reported needn't be the shortest.
+- A graph may have no nodes, and then every answer is empty.

@@ -1,2 +1,77 @@
 # chains
-Covers an acyclic graph with the fewest chains, and finds the largest set of mutually unordered nodes.
+A Stet package that covers an acyclic graph with the fewest chains, and finds the largest set of nodes
+of which none reaches another. If an edge means that one job can follow another on the same machine,
+the chains are a plan for the fewest machines, and the set shows why fewer won't do.
+
+Add it with `stet add PATH/TO/chains you/chains`. Nodes are numbered from 0, so keep their names in a
+list of your own.
+
+```stet
+import you/chains { Dag }
+
+fn main() {
+  // 0 and 1 lead to 2, which leads to 3 and 4.
+  dag = Dag.new(5, [(0, 2), (1, 2), (2, 3), (2, 4)])
+
+  cover = dag.fewest_chains()
+  Console.print("{cover.chains}")  // [[0, 2, 3], [1, 4]]
+  Console.print("{cover.unordered}")  // [0, 1]
+
+  strict = dag.fewest_paths()
+  Console.print("{strict.paths}")  // [[0], [1, 2, 3], [4]]
+
+  heaviest = dag.heaviest_unordered([3, 2, 6, 1, 7])
+  Console.print("{heaviest.nodes} weigh {heaviest.weight}")  // [3, 4] weigh 8
+}
+```
+
+| Call | What it returns |
+|-|-|
+| `Dag.new(node_count, edges)` | The graph. Edges may repeat. It fails with `:no_such_node(edge, node)`, with `:cycle(nodes)`, or with `:too_large` above 2^29 nodes or edges. |
+| `dag.fewest_chains()` | The fewest `chains` in which each member reaches the next by one or more edges, and as many `unordered` nodes. No chain can hold two of those, so each half shows that the other is best. |
+| `dag.fewest_paths()` | The stricter mode: the fewest `paths` in which each member has an edge to the next. Its `bottleneck` has some `nodes` and all their direct `predecessors`. Only one node can follow each predecessor, so the rest have to start paths, and that's how many paths there are. |
+| `dag.heaviest_unordered(weights)` | The unordered `nodes` with the greatest total `weight`, which is an i128. It takes one Int for each node, and panics on a list of another size. A node whose weight isn't positive is never chosen. |
+
+Sets are in ascending order, and chains and paths are in order of their first nodes. Where several
+answers are equally good, the same input always gets the same one. demo/main.stet is a longer example,
+with named jobs.
+
+## Speed
+All three searches are flow problems on the graph's own edges. The transitive closure is never built,
+so memory is linear, and nothing is recursive. On bench/main.stet's twelve shapes, with a million
+nodes and up to three million edges, one core took these times, in under 500 MB:
+
+| Call | Seconds |
+|-|-|
+| `Dag.new` | 0.1 to 0.4 |
+| `fewest_chains` | 0.5 to 7 |
+| `fewest_paths` | 0.2 to 3 |
+| `heaviest_unordered`, with random weights | 2 to 11, but 38 and 63 for long chains with many edges between them |
+
+The worst case isn't near linear. The slowest one known is `heaviest_unordered` on a long, narrow grid
+whose weights fall steadily and then rise. That takes 5 seconds for 100,000 nodes, and didn't finish
+in 8 minutes for a million.
+
+## What's proved
+These hold for every answer that's returned:
+- Every node is in exactly one chain, no chain is empty, and each member reaches the next. The same
+  goes for the paths, where each member has an edge to the next.
+- No member of the unordered set reaches another, and the set has as many nodes as there are chains.
+- No cover has fewer chains, no unordered set is larger, and no cover by direct edges has fewer paths.
+- Every edge into the bottleneck's nodes comes from one of its predecessors, and the number of paths is
+  the number of its nodes less the number of those.
+- No member of the heaviest set reaches another, its weight is the sum of theirs, and no unordered
+  set weighs more.
+- A Dag has just the nodes and edges that it was given, and no cycle.
+
+The flow solver and the topological sort aren't proved. What they propose is **checked on every call**,
+and the proofs show that whatever passes those checks is right. So a bug in either would be a panic or
+a call that never ends, and not a wrong answer.
+
+## What's only tested
+- That every call ends and passes its checks. The answers are compared with exhaustive searches on all
+  graphs of up to five nodes (four with weights) and on random ones, and with known answers on graphs of
+  up to a million nodes.
+- That a graph is only refused for a real fault, and that the reported edge or cycle is that fault.
+- The order of the results, that the bottleneck lists no needless predecessor, and that the heaviest set
+  has only positive weights.
