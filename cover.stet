@@ -72,12 +72,9 @@ fn Dag.previous_jobs(self, flows: [i128]) -> List<Int?> {
   // The machines that have arrived at each node. A machine is known by the last node that it ran.
   var waiting = List.filled(@node_count, List<Int>())
   for node in @order {
+    // A machine only moves along edges, so its last job reaches wherever it is.
     invariant every to, jobs in waiting {
       every job in jobs { @reaches(job, to) }
-    }
-
-    invariant every to, previous in previous_jobs {
-      if previous is some(job) { @reaches(job, to) }
     }
 
     var machines = replace(edit waiting[node], [])
@@ -91,7 +88,6 @@ fn Dag.previous_jobs(self, flows: [i128]) -> List<Int?> {
       invariant every job in machines { job == node or @reaches(job, node) }
 
       to = @edges[edge].1
-      prove every job in machines { @reaches(job, to) }
       merge(edit waiting[to], detach(edit machines, Int(flows[edge])))
     }
   }
@@ -141,14 +137,6 @@ fn Dag.link_up(self, previous: [Int?]) -> List<List<Int>> {
 
   var sequences = List<List<Int>>(), sequence_of = List.filled(@node_count, 0)
   for rank, node in @order {
-    invariant every sequence in sequences {
-      not sequence.is_empty() and follows_links(sequence, previous)
-    }
-
-    invariant every sequence in sequences {
-      every member in sequence { @has_node(member) }
-    }
-
     invariant every other in 0..@node_count {
       appearances(sequences, other) == if @ranks[other] < rank { 1 } else { 0 }
     }

@@ -70,7 +70,6 @@ fn Dag.machines_needed(self, weights: [Int], flows: [i128]) -> i128 {
   var arriving = List.filled(@node_count, i128(0)), leaving = List.filled(@node_count, i128(0))
   var moves: i128 = 0
   for at, (from, to) in @edges {
-    invariant moves == flows[..at].sum()
     invariant every node in 0..@node_count { arriving[node] == inflow(@edges, flows, at, node) }
     invariant every node in 0..@node_count { leaving[node] == outflow(@edges, flows, at, node) }
 

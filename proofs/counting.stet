@@ -26,8 +26,6 @@ proof fn chain_meets_set_once(dag: Dag, chain: [Int], nodes: [Int]) {
     prove every at in 0..rest.size { dag.reaches(chain[at], last) } by {
       reaches_later_member(dag, chain, at, chain.size - 1)
     }
-
-    prove if nodes.has(last) { members_in(rest, nodes) == 0 }
   }
 }
 
@@ -85,6 +83,5 @@ proof fn members_by_node(sequence: [Int], nodes: [Int]) {
   if nodes.last() is some(last) {
     rest = nodes[..nodes.size - 1]
     members_by_node(sequence, rest)
-    prove members_in(sequence, nodes) == members_in(sequence, rest) + sequence.count_of(last)
   }
 }

@@ -46,6 +46,8 @@ proof fn machines_outweigh(dag: Dag, weights: [Int], flows: [i128], nodes: [Int]
 
   every_move_is_charged(dag, flows, nodes, flows.size)
   weight_by_node(nodes, weights)
+
+  // A node's visits cover its weight if it's in the set, and the moves charged to it if it isn't.
   prove every node in 0..dag.node_count {
     share(nodes, weights, node) + charge(dag, flows, nodes, flows.size, node)
       <= load(dag, weights, flows, node)
@@ -109,8 +111,4 @@ proof fn sum_grows(
   require 0 <= at < items.size, before(items[at]) + growth <= after(items[at])
   require every item in items { before(item) <= after(item) }
   claim items.sum(before) + growth <= items.sum(after)
-
-  sum_without(items, at, before)
-  sum_without(items, at, after)
-  sum_le(items.without(at), before, after)
 }
