@@ -64,6 +64,13 @@ pub fn Relation.is_unordered(self, nodes: [Int]) -> Bool {
   Set.of(nodes).size == nodes.size and nodes.all(from => nodes.all(to => not @holds[from][to]))
 }
 
+// Whether each of these different nodes can follow the one before it, and the first the last.
+pub fn Relation.is_cycle(self, nodes: [Int]) -> Bool {
+  not nodes.is_empty()
+    and Set.of(nodes).size == nodes.size
+    and every at, node in nodes { @holds[node][nodes[(at + 1) % nodes.size]] }
+}
+
 // Tries every unordered set.
 pub fn Relation.heaviest_weight(self, weights: [Int]) -> i128 {
   var sets: List<List<Int>> = [[]]
