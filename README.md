@@ -53,6 +53,9 @@ whose weights fall steadily and then rise. That takes 5 seconds for 100,000 node
 in 8 minutes for a million.
 
 ## What's proved
+`Dag.new` always ends, and never panics. It accepts a graph just when that has no fault, and otherwise
+reports a real one: the size, or else the first edge to a missing node, or else a cycle.
+
 These hold for every answer that's returned:
 - Every node is in exactly one chain, no chain is empty, and each member reaches the next. The same
   goes for the paths, where each member has an edge to the next.
@@ -64,14 +67,13 @@ These hold for every answer that's returned:
   set weighs more.
 - A Dag has just the nodes and edges that it was given, and no cycle.
 
-The flow solver and the topological sort aren't proved. What they propose is **checked on every call**,
-and the proofs show that whatever passes those checks is right. So a bug in either would be a panic or
+The flow solver isn't proved. What it proposes is **checked on every call**,
+and the proofs show that whatever passes those checks is right. So a bug in it would be a panic or
 a call that never ends, and not a wrong answer.
 
 ## What's only tested
 - That every call ends and passes its checks. The answers are compared with exhaustive searches on all
   graphs of up to five nodes (four with weights) and on random ones, and with known answers on graphs of
   up to a million nodes.
-- That a graph is only refused for a real fault, and that the reported edge or cycle is that fault.
 - The order of the results, that the bottleneck lists no needless predecessor, and that the heaviest set
   has only positive weights.

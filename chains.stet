@@ -3,7 +3,8 @@
 
 pub module
 
-part dag, network, unordered, cover, paths, proofs/reach, proofs/weight, proofs/counting
+part dag, sorting, network, unordered, cover, paths
+part proofs/sorting, proofs/reach, proofs/weight, proofs/counting
 
 import graph
 import ./transport

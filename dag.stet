@@ -42,40 +42,73 @@ pub type Dag {
 pub fn Dag.new(node_count: Size, edges: [(Int, Int)]) -> Dag fails GraphError {
   claim if succeeds { result.node_count == node_count and result.edges == edges }
 
+  // A graph with a fault is never accepted.
+  claim if succeeds {
+    is_small_enough(node_count, edges) and stays_inside(node_count, edges)
+  }
+
+  claim if succeeds {
+    every nodes: List<Int> { not is_cycle(edges, nodes) }
+  }
+
+  // Any other graph is, since every call ends, and a refusal names a fault that the graph has.
+  claim if fails error { is_first_fault(node_count, edges, error) }
+  claim never panics
+  claim terminates
+
   if node_count > max_nodes or edges.size > max_edges { fail :too_large }
   for edge, (from, to) in edges {
     if not (0 <= from < node_count) { fail :no_such_node(edge, from) }
     if not (0 <= to < node_count) { fail :no_such_node(edge, to) }
   }
 
-  order = topological_order(node_count, edges)
-  var ranks = List.filled(node_count, 0)
-  for rank, node in order { ranks[node] = rank }
-
-  // The proofs rest on this test, and not on how the order was found.
-  is_sorted = is_ranking(node_count, order, ranks) and edges.all(edge => leads_forward(edge, ranks))
-  if not is_sorted { panic("the nodes aren't in topological order") }
-  Dag { node_count, edges, order, ranks }
+  Ranking { order, ranks } = topological_ranking(node_count, edges)
+  dag = Dag { node_count, edges, order, ranks }
+  prove every nodes: List<Int> { not is_cycle(edges, nodes) } by { has_no_cycle(dag, nodes) }
+  dag
 }
 
-fn topological_order(node_count: Size, edges: [(Int, Int)]) -> List<Int> fails GraphError {
-  successors = graph.Graph.from_edges(node_count, edges) else panic("the edges were checked")
-  last_first = successors.reverse_toposort() catch cycle {
-    fail :cycle(cycle.nodes.map(node => Int(node)))
+// Whether the graph has this fault, and none that should be reported ahead of it.
+pub spec fn is_first_fault(node_count: Int, edges: [(Int, Int)], error: GraphError) -> Bool {
+  if not is_small_enough(node_count, edges) { return error is :too_large }
+  match error {
+    :too_large => false
+    :no_such_node(edge, node) => {
+      (from, to) = edges.get(edge) else return false
+      stays_inside(node_count, edges[..edge])
+        and not (0 <= node < node_count)
+        and node == if 0 <= from < node_count { to } else { from }
+    }
+    :cycle(nodes) => stays_inside(node_count, edges) and is_cycle(edges, nodes)
   }
+}
 
-  last_first.reversed().map(node => Int(node))
+pub spec fn is_small_enough(node_count: Int, edges: [(Int, Int)]) -> Bool {
+  node_count <= max_nodes and edges.size <= max_edges
+}
+
+// Whether both ends of every edge are nodes.
+pub spec fn stays_inside(node_count: Int, edges: [(Int, Int)]) -> Bool {
+  every edge in edges { 0 <= edge.0 < node_count and 0 <= edge.1 < node_count }
+}
+
+// Whether each of these different nodes has an edge to the next, and the last has one to the first.
+pub spec fn is_cycle(edges: [(Int, Int)], nodes: [Int]) -> Bool {
+  nodes.size > 0
+    and nodes.all_distinct(node => node)
+    and (every at in 1..nodes.size { edges.has((nodes[at - 1], nodes[at])) })
+    and edges.has((nodes[nodes.size - 1], nodes[0]))
 }
 
 // Whether order has each node once, and ranks says where.
-fn is_ranking(node_count: Size, order: [Int], ranks: [Int]) -> Bool {
+spec fn is_ranking(node_count: Int, order: [Int], ranks: [Int]) -> Bool {
   order.size == node_count
     and ranks.size == node_count
     and (every rank, node in order { 0 <= node < node_count and ranks[node] == rank })
     and (every node, rank in ranks { 0 <= rank < node_count and order[rank] == node })
 }
 
-fn leads_forward(edge: (Int, Int), ranks: [Int]) -> Bool {
+spec fn leads_forward(edge: (Int, Int), ranks: [Int]) -> Bool {
   (from, to) = edge
   0 <= from < ranks.size and 0 <= to < ranks.size and ranks[from] < ranks[to]
 }
