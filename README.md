@@ -61,10 +61,11 @@ These hold for every answer that's returned:
   goes for the paths, where each member has an edge to the next.
 - No member of the unordered set reaches another, and the set has as many nodes as there are chains.
 - No cover has fewer chains, no unordered set is larger, and no cover by direct edges has fewer paths.
-- Every edge into the bottleneck's nodes comes from one of its predecessors, and the number of paths is
-  the number of its nodes less the number of those.
+- The bottleneck's predecessors are just the nodes that have an edge to one of its nodes, and the number
+  of paths is the number of its nodes less the number of those.
 - No member of the heaviest set reaches another, its weight is the sum of theirs, and no unordered
-  set weighs more.
+  set weighs more. Every member's weight is positive.
+- Sets are in ascending order, and chains and paths are in order of their first nodes.
 - A Dag has just the nodes and edges that it was given, and no cycle.
 
 The flow solver isn't proved. What it proposes is **checked on every call**,
@@ -75,5 +76,3 @@ a call that never ends, and not a wrong answer.
 - That every call ends and passes its checks. The answers are compared with exhaustive searches on all
   graphs of up to five nodes (four with weights) and on random ones, and with known answers on graphs of
   up to a million nodes.
-- The order of the results, that the bottleneck lists no needless predecessor, and that the heaviest set
-  has only positive weights.

@@ -22,6 +22,14 @@ pub spec fn appearances(sequences: [List<Int>], node: Int) -> Int {
   sequences.sum(sequence => sequence.count_of(node))
 }
 
+pub spec fn first_nodes_ascend(sequences: [List<Int>]) -> Bool {
+  every at in 1..sequences.size {
+    sequences[at - 1].first() is some(earlier)
+      and sequences[at].first() is some(later)
+      and earlier < later
+  }
+}
+
 // Whether each member reaches the next.
 pub spec fn Dag.is_chain(self, nodes: [Int]) -> Bool {
   every at in 1..nodes.size { @reaches(nodes[at - 1], nodes[at]) }
@@ -37,6 +45,7 @@ pub fn Dag.fewest_chains(self) -> ChainCover {
   claim @is_chain_cover(result.chains)
   claim @is_unordered(result.unordered)
   claim result.chains.size == result.unordered.size
+  claim first_nodes_ascend(result.chains) and is_ascending(result.unordered)
 
   // Nobody could do better, on either count.
   claim every other: List<List<Int>> {
@@ -133,6 +142,7 @@ fn merge(edit items: List<Int>, take more: List<Int>) {
 fn Dag.link_up(self, previous: [Int?]) -> List<List<Int>> {
   require previous.size == @node_count
   claim @is_partition(result)
+  claim first_nodes_ascend(result)
   claim every sequence in result { follows_links(sequence, previous) }
 
   var sequences = List<List<Int>>(), sequence_of = List.filled(@node_count, 0)
@@ -140,6 +150,12 @@ fn Dag.link_up(self, previous: [Int?]) -> List<List<Int>> {
     invariant every other in 0..@node_count {
       appearances(sequences, other) == if @ranks[other] < rank { 1 } else { 0 }
     }
+
+    invariant every sequence in sequences {
+      sequence.size > 0 and @has_node(sequence[0]) and @ranks[sequence[0]] < rank
+    }
+
+    invariant sequences.all_distinct(sequence => sequence[0])
 
     if previous[node] is some(before) {
       sequence_of[node] = sequence_of[before]

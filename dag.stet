@@ -115,7 +115,7 @@ spec fn leads_forward(edge: (Int, Int), ranks: [Int]) -> Bool {
 
 // The nodes whose flags are set, in ascending order.
 fn flagged(flags: [Bool]) -> List<Int> {
-  claim result.all_distinct(node => node)
+  claim is_ascending(result)
   claim every node in result { 0 <= node < flags.size and flags[node] }
   claim every node, is_set in flags {
     if is_set { result.has(node) }
@@ -127,6 +127,13 @@ fn flagged(flags: [Bool]) -> List<Int> {
   }
 
   nodes
+}
+
+// Whether each number is less than all those after it.
+pub spec fn is_ascending(nodes: [Int]) -> Bool {
+  every later in 0..nodes.size {
+    every earlier in 0..later { nodes[earlier] < nodes[later] }
+  }
 }
 
 pub spec fn Dag.has_node(self, node: Int) -> Bool { 0 <= node < @node_count }

@@ -20,6 +20,9 @@ fn Dag.exit(self, node: Int) -> Int { 2 * @ranks[node] + 1 }
 fn Dag.least_traffic(self, weights: [Int]) -> Traffic {
   require weights.size == @node_count
   claim result.sides.size == @node_count
+  claim every node, side in result.sides {
+    if side == :within { weights[node] > 0 }
+  }
 
   // The edges come first, so that the solver tries them before it passes through a node. In the
   // other order it takes quadratic time on some deep graphs.

@@ -28,12 +28,22 @@ pub spec fn Dag.is_bottleneck(self, bottleneck: Bottleneck) -> Bool {
     }
 }
 
+// Whether each of the predecessors has an edge to one of the nodes.
+pub spec fn Dag.has_only_real_predecessors(self, bottleneck: Bottleneck) -> Bool {
+  every from in bottleneck.predecessors {
+    any to in bottleneck.nodes { @has_edge(from, to) }
+  }
+}
+
 // Splits the nodes into the fewest paths, in which each member has an edge to the next. That may
 // take more sequences than fewest_chains does.
 pub fn Dag.fewest_paths(self) -> PathCover {
   claim @is_path_cover(result.paths)
   claim @is_bottleneck(result.bottleneck)
   claim result.paths.size == result.bottleneck.nodes.size - result.bottleneck.predecessors.size
+  claim @has_only_real_predecessors(result.bottleneck)
+  claim first_nodes_ascend(result.paths)
+  claim is_ascending(result.bottleneck.nodes) and is_ascending(result.bottleneck.predecessors)
 
   // Nobody could do with fewer.
   claim every other: List<List<Int>> {
@@ -72,12 +82,19 @@ fn Dag.direct_previous_jobs(self, flows: [i128]) -> List<Int?> {
 
 fn Dag.bottleneck_at(self, is_member: [Bool]) -> Bottleneck {
   require is_member.size == @node_count
-  claim @is_bottleneck(result)
+  claim @is_bottleneck(result) and @has_only_real_predecessors(result)
+  claim is_ascending(result.nodes) and is_ascending(result.predecessors)
 
   var is_predecessor = List.filled(@node_count, false)
   for at, (from, to) in @edges {
     invariant every edge in @edges[..at] {
       if is_member[edge.1] { is_predecessor[edge.0] }
+    }
+
+    invariant every node, is_set in is_predecessor {
+      if is_set {
+        any edge in @edges { edge.0 == node and is_member[edge.1] }
+      }
     }
 
     if is_member[to] { is_predecessor[from] = true }

@@ -31,6 +31,8 @@ pub fn Dag.heaviest_unordered(self, weights: [Int]) -> WeightedSet {
   claim @is_unordered(result.nodes)
   claim result.weight == weight_of(result.nodes, weights)
   claim @none_is_heavier(result.weight, weights)
+  claim is_ascending(result.nodes)
+  claim every node in result.nodes { weights[node] > 0 }
 
   traffic = @least_traffic(weights)
   nodes = @nodes_within(traffic.sides)
@@ -48,7 +50,8 @@ fn Dag.is_cut(self, sides: [Side]) -> Bool {
 
 // Returns the set that the solver proposed, once it's been checked.
 fn Dag.nodes_within(self, sides: [Side]) -> List<Int> {
-  claim @is_unordered(result)
+  claim @is_unordered(result) and is_ascending(result)
+  claim every node in result { sides[node] == :within }
 
   if not @is_cut(sides) { panic("the solver's set isn't unordered") }
   nodes = flagged(sides.map(side => side == :within))
