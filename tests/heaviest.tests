@@ -27,13 +27,17 @@ test "a total that's too large for an Int is exact" {
   expect heaviest == WeightedSet { nodes: [4, 5, 6], weight: 3 * i128(most) }
 }
 
-fn check_heaviest(sample: Sample, weights: [Int]) {
+// Checks the set, and returns its weight.
+fn checked_weight(sample: Sample, weights: [Int]) -> i128 {
   heaviest = Dag.new(sample.node_count, sample.edges).heaviest_unordered(weights)
-  reachability = sample.reachability()
-  expect reachability.is_unordered(heaviest.nodes)
+  expect sample.reachability().is_unordered(heaviest.nodes)
   expect heaviest.nodes.is_sorted() and heaviest.nodes.all(node => weights[node] > 0)
   expect heaviest.weight == model.total_weight(heaviest.nodes, weights)
-  expect heaviest.weight == reachability.heaviest_weight(weights)
+  heaviest.weight
+}
+
+fn check_heaviest(sample: Sample, weights: [Int]) {
+  expect checked_weight(sample, weights) == sample.reachability().heaviest_weight(weights)
 }
 
 test "every graph of four nodes, with ties and zeros among its weights" {
@@ -51,4 +55,27 @@ test "random graphs with any weights" (seed: u32, weights: [Int; 10]) {
   var rng = random.new(seed)
   sample = model.random_sample(edit rng, 10)
   check_heaviest(sample, weights[..sample.node_count])
+}
+
+type Spread = with_ties | mostly_zero | even | lopsided
+
+fn random_weight(edit rng: random.Rng, spread: Spread) -> Int {
+  match spread {
+    :with_ties => rng.between(-1, 3)
+    :mostly_zero => if rng.below(5) == 0 { rng.below(100) } else { 0 }
+    :even => rng.below(1 << 30)
+    :lopsided => 1 << rng.below(31)
+  }
+}
+
+test "larger random graphs, against another solver" (seed: u32, spread: Spread) {
+  var rng = random.new(seed)
+  sample = model.random_sample(edit rng, 120)
+  weights = List.filled_by(sample.node_count, _ => random_weight(edit rng, spread))
+  expected = sample.reachability().heaviest_weight_by_flow(weights)
+  expect checked_weight(sample, weights) == expected
+
+  // That solver has only 32 bits, but the answer has to grow in step with the weights.
+  factor = (1 << 32) + 1
+  expect checked_weight(sample, weights.map(weight => weight * factor)) == i128(expected) * factor
 }

@@ -1,6 +1,7 @@
 // Slow and obvious answers, from the spec's words, and small graphs to ask them of. Nothing here
 // calls the package.
 
+import graph
 import random
 
 pub data Sample { node_count: Size, edges: List<(Int, Int)> }
@@ -79,6 +80,28 @@ pub fn Relation.heaviest_weight(self, weights: [Int]) -> i128 {
   }
 
   sets.map(set => total_weight(set, weights)).max() else panic("the empty set is unordered")
+}
+
+// The same for larger graphs, by the weighted form of Dilworth's theorem. Each node needs as many
+// machines as its weight, and one is saved whenever a machine goes from a node to one that can
+// follow it. The graph package's solver finds the most that can be saved.
+pub fn Relation.heaviest_weight_by_flow(self, weights: [Int]) -> Int {
+  size = @holds.size
+  (source, sink) = (2 * size, 2 * size + 1)
+  needs = weights.map(weight => u32(max(weight, 0)))
+  var edges = List<(Int, Int)>(), capacities = List<u32>()
+  for from, row in @holds {
+    edges.extend([(source, from), (size + from, sink)])
+    capacities.extend([needs[from], needs[from]])
+    for to, can_follow in row {
+      if not can_follow { continue }
+      edges.push((from, size + to))
+      capacities.push(u32.max_value())
+    }
+  }
+
+  network = graph.Network.from_edges(sink + 1, edges) else panic("a small network")
+  needs.sum(need => Int(need)) - network.max_flow(source, sink, capacities).total
 }
 
 pub fn total_weight(nodes: [Int], weights: [Int]) -> i128 {
