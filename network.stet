@@ -25,7 +25,8 @@ fn Dag.least_traffic(self, weights: [Int]) -> Traffic {
   }
 
   // The edges come first, so that the solver tries them before it passes through a node. In the
-  // other order it takes quadratic time on some deep graphs.
+  // other order it takes quadratic time on some deep graphs, such as the tall grid in
+  // test/weights.stet.
   var arcs = @edge_arcs()
   for node in 0..@node_count { arcs.push((@entrance(node), @exit(node))) }
 

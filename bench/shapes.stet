@@ -4,6 +4,20 @@ import random
 
 pub data Shape { node_count: Size, edges: List<(Int, Int)> }
 
+// The same graph with its edges in a random order, and each node renamed to its label.
+pub fn Shape.scrambled(self, labels: [Int]) -> Shape {
+  var rng = random.new(5), edges = @edges.map(((from, to)) => (labels[from], labels[to]))
+  rng.shuffle(edit edges)
+  Shape { node_count: @node_count, edges }
+}
+
+// The nodes' numbers, in a random order.
+pub fn Shape.random_labels(self) -> List<Int> {
+  var rng = random.new(6), labels = List.filled_by(@node_count, node => node)
+  rng.shuffle(edit labels)
+  labels
+}
+
 pub fn path(size: Size) -> Shape { grid(1, size) }
 
 pub fn grid(rows: Size, columns: Size) -> Shape {

@@ -7,7 +7,13 @@ import ../bench/shapes { Shape }
 
 data Expected { chains: Int, paths: Int }
 
+// Edges in a regular order flatter the solver, so each graph is tried in a random order too.
 fn check(name: Str, shape: Shape, expected: Expected) {
+  check_as_given(name, shape, expected)
+  check_as_given("scrambled {name}", shape.scrambled(shape.random_labels()), expected)
+}
+
+fn check_as_given(name: Str, shape: Shape, expected: Expected) {
   dag = Dag.new(shape.node_count, shape.edges)
   found = Expected { chains: dag.fewest_chains().chains.size, paths: dag.fewest_paths().paths.size }
   if found != expected { panic("{name}: expected {expected}, but found {found}") }
