@@ -46,8 +46,9 @@ pub fn band(size: Size, span: Size, degree: Size) -> Shape {
 pub fn layers(size: Size, width: Size, degree: Size) -> Shape {
   var rng = random.new(2), edges = List<(Int, Int)>()
   for node in 0..size - width {
+    next_layer = (node / width + 1) * width
     for _ in 0..degree {
-      edges.push((node, (node / width + 1) * width + rng.below(width)))
+      edges.push((node, next_layer + rng.below(min(width, size - next_layer))))
     }
   }
 
