@@ -7,4 +7,5 @@ part dag, sorting, network, unordered, cover, paths
 part proofs/sorting, proofs/reach, proofs/weight, proofs/counting
 
 import graph
+import ./proofs/flow { inflow, outflow }
 import ./transport

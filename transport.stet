@@ -3,7 +3,10 @@
 //
 // graph.Network.max_flow isn't used, since its capacities have only 32 bits.
 
+part proofs/solver
+
 import graph
+import ./proofs/flow { inflow, outflow, one_arc_changes, totals_cover_each_arc }
 
 // The distance of a vertex that has no route to an unmet demand.
 const cut_off: u32 = 0xffff_ffff
@@ -13,30 +16,85 @@ const cut_off: u32 = 0xffff_ffff
 // any vertex that it can get to.
 pub data Routing { flows: List<i128>, leads_to_demand: List<Bool> }
 
+// Whether no flow is negative, and each vertex only passes on what it has beyond its own demand.
+pub spec fn is_feasible(balances: [i128], arcs: [(Int, Int)], flows: [i128]) -> Bool {
+  flows.size == arcs.size
+    and (every flow in flows { flow >= 0 })
+    and every vertex in 0..balances.size {
+      left_at(balances, arcs, flows, vertex) >= 0 or outflow(arcs, flows, arcs.size, vertex) == 0
+    }
+}
+
+// A vertex's balance after the flows.
+pub spec fn left_at(balances: [i128], arcs: [(Int, Int)], flows: [i128], vertex: Int) -> Int {
+  (balances.get(vertex) else 0)
+    + inflow(arcs, flows, arcs.size, vertex)
+    - outflow(arcs, flows, arcs.size, vertex)
+}
+
+// Whether the cut has all the unmet demand on one side and all the spare supply on the other, with
+// no way to move any across. Then no other flows meet more demand.
+pub spec fn is_best(balances: [i128], arcs: [(Int, Int)], routing: Routing) -> Bool {
+  Routing { flows, leads_to_demand } = routing
+  is_feasible(balances, arcs, flows)
+    and leads_to_demand.size == balances.size
+    and (every arc, (from, to) in arcs {
+      0 <= from < to < balances.size
+        and if leads_to_demand[to] {
+          leads_to_demand[from]
+        } else {
+          not leads_to_demand[from] or flows[arc] == 0
+        }
+    })
+    and every vertex, leads in leads_to_demand {
+      if leads {
+        left_at(balances, arcs, flows, vertex) <= 0
+      } else {
+        left_at(balances, arcs, flows, vertex) >= 0
+      }
+    }
+}
+
 // Meets as much of the demand as possible. A positive balance is a supply, and a negative one is a
 // demand. Each arc has to lead to a vertex with a higher number.
 //
 // A vertex tries its arcs in the order given, which can matter a great deal to the time.
 pub fn route(take balances: List<i128>, arcs: [(Int, Int)]) -> Routing {
   require arcs.all(((from, to)) => 0 <= from < to < balances.size)
+  claim is_best(balances, arcs, result)
 
   network = graph.Network.undirected(balances.size, arcs) else panic("the network is too large")
   var solver = Solver {
     flows: List.filled(arcs.size, i128(0)),
     distances: List.filled(balances.size, cut_off),
     next_arcs: List.filled(balances.size, u32(0)),
+    given: proof_only(balances),
+    arcs: proof_only(arcs),
     balances,
   }
+
+  prove every vertex in 0..solver.given.size {
+    inflow(arcs, solver.flows, arcs.size, vertex) == 0
+      and outflow(arcs, solver.flows, arcs.size, vertex) == 0
+  } by {
+    totals_cover_each_arc(arcs, solver.flows, arcs.size, vertex)
+  }
+
+  spec start = solver
 
   // Sweeping makes the distances stale, so they're measured again after this much work. A quarter
   // of what measuring takes was quicker than all of it, on graphs of many shapes.
   work_limit = (solver.balances.size + 2 * arcs.size) / 4
   loop {
+    invariant solver.is_sound(network), solver.follows(start)
+
     var holders = solver.measure_distances(network)
     if holders.is_empty() { break }
 
     solver.work = 0
     while not holders.is_empty() and solver.work <= work_limit {
+      invariant solver.is_sound(network), solver.follows(start), solver.can_give(holders)
+
       holders = solver.sweep(network, holders)
     }
   }
@@ -57,6 +115,9 @@ type Solver {
   arrivals: Deque<u32> = Deque(),
   // How many arcs have been looked at since the distances were measured.
   work: Int = 0,
+  // The balances and arcs that route was given.
+  given: ProofOnly<List<i128>>,
+  arcs: ProofOnly<List<(Int, Int)>>,
 }
 
 // Supply can go forward along any arc, or backward to cancel the flow that an arc already has.
@@ -64,11 +125,23 @@ fn Solver.is_open(self, from: u32, to: u32, arc: u32) -> Bool { from < to or @fl
 
 // Makes the distances exact, by a breadth-first search back from the demands. Returns the holders.
 fn Solver.measure_distances(edit self, network: graph.Network) -> List<u32> {
+  proved require @is_sound(network)
+  claim @is_sound(network) and @follows(old self) and @can_give(result)
+  claim @is_measured(network)
+  claim if result.is_empty() {
+    every vertex, balance in @balances { balance <= 0 or @distances[vertex] == cut_off }
+  }
+
   @distances.fill(cut_off)
   @next_arcs.fill(0)
 
   var found = List<u32>()
   for vertex, balance in @balances {
+    invariant @has_found(found)
+    invariant every other, distance in @distances {
+      distance == if other < vertex and @balances[other] < 0 { 0 } else { cut_off }
+    }
+
     if balance < 0 {
       @distances[vertex] = 0
       found.push(u32(vertex))
@@ -77,11 +150,31 @@ fn Solver.measure_distances(edit self, network: graph.Network) -> List<u32> {
 
   var done = 0
   while done < found.size {
+    invariant @has_found(found), done <= found.size
+    invariant every other, balance in @balances {
+      if balance < 0 { @distances[other] == 0 }
+    }
+
+    invariant every other in found[..done] {
+      @is_searched(network, other, network.successors(other).size)
+    }
+
     vertex = found[done]
     done += 1
 
     arcs = network.out_edges(vertex)
     for at, neighbor in network.successors(vertex) {
+      invariant @has_found(found), done <= found.size, found[done - 1] == vertex
+      invariant every other, balance in @balances {
+        if balance < 0 { @distances[other] == 0 }
+      }
+
+      invariant every other in found[..done - 1] {
+        @is_searched(network, other, network.successors(other).size)
+      }
+
+      invariant @is_searched(network, vertex, at)
+
       if @distances[neighbor] == cut_off and @is_open(neighbor, vertex, arcs[at]) {
         @distances[neighbor] = @distances[vertex] + 1
         found.push(neighbor)
@@ -98,8 +191,13 @@ fn Solver.measure_distances(edit self, network: graph.Network) -> List<u32> {
 // The farthest goes first, so supplies that share a long route travel it together. Taken in the
 // order that they arrive, they'd travel it one by one, in quadratic time.
 fn Solver.sweep(edit self, network: graph.Network, take holders: List<u32>) -> List<u32> {
+  proved require @is_sound(network), @can_give(holders)
+  claim @is_sound(network) and @follows(old self) and @can_give(result)
+
   var stuck = List<u32>()
   while @take_farthest(edit holders) is some(vertex) {
+    invariant @is_sound(network), @follows(old self), @can_give(holders), @can_give(stuck)
+
     @discharge(network, vertex)
     if @balances[vertex] > 0 {
       @relabel(network, vertex)
@@ -119,9 +217,14 @@ fn Solver.take_farthest(edit self, edit holders: List<u32>) -> u32? {
 
 // Passes as much of a vertex's supply as it can to neighbors that are closer to a demand.
 fn Solver.discharge(edit self, network: graph.Network, vertex: u32) {
+  proved require @is_sound(network), @can_give([vertex])
+  claim @is_sound(network) and @follows(old self)
+
   neighbors = network.successors(vertex)
   arcs = network.out_edges(vertex)
   for at in Int(@next_arcs[vertex])..neighbors.size {
+    invariant @is_sound(network), @follows(old self)
+
     @work += 1
     is_closer = @distances[neighbors[at]] < @distances[vertex]
     if is_closer and @is_open(vertex, neighbors[at], arcs[at]) {
@@ -135,11 +238,26 @@ fn Solver.discharge(edit self, network: graph.Network, vertex: u32) {
 }
 
 fn Solver.push(edit self, from: u32, to: u32, arc: u32) {
+  proved require @adds_up(),
+    @can_give(@arrivals.items()),
+    @can_give([from]),
+    @balances.size == @given.size
+  proved require to < @balances.size, from != to, joins(@arcs, arc, from, to)
+  claim @adds_up() and @can_give(@arrivals.items()) and @follows(old self)
+
+  proof totals_cover_each_arc(@arcs, @flows, @arcs.size, to)
   amount = if from < to { @balances[from] } else { min(@balances[from], @flows[arc]) }
   @flows[arc] += if from < to { amount } else { -amount }
   @balances[from] -= amount
   if @balances[to] <= 0 < @balances[to] + amount { @arrivals.push_back(to) }
   @balances[to] += amount
+
+  prove every vertex, balance in @balances {
+    balance == left_at(@given, @arcs, @flows, vertex)
+      and (balance >= 0 or outflow(@arcs, @flows, @arcs.size, vertex) == 0)
+  } by {
+    one_arc_changes(@arcs, old @flows, @flows, arc, @arcs.size, vertex)
+  }
 }
 
 // Raises a vertex's distance to one more than that of its closest open neighbor.

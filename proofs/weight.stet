@@ -6,19 +6,6 @@
 
 part of chains
 
-// The flow into a node, and out of it, along the first `count` edges.
-spec fn inflow(edges: [(Int, Int)], flows: [i128], count: Int, node: Int) -> Int {
-  if not (0 < count <= min(edges.size, flows.size)) { return 0 }
-  inflow(edges, flows, count - 1, node)
-    + if edges[count - 1].1 == node { flows[count - 1] } else { 0 }
-}
-
-spec fn outflow(edges: [(Int, Int)], flows: [i128], count: Int, node: Int) -> Int {
-  if not (0 < count <= min(edges.size, flows.size)) { return 0 }
-  outflow(edges, flows, count - 1, node)
-    + if edges[count - 1].0 == node { flows[count - 1] } else { 0 }
-}
-
 // How many machines visit a node.
 spec fn load(dag: Dag, weights: [Int], flows: [i128], node: Int) -> Int {
   arriving = inflow(dag.edges, flows, flows.size, node)

@@ -1,0 +1,106 @@
+// What stays true while the solver runs.
+
+part of transport
+
+// Whether the network lists each arc at both of its ends, and lists nothing else.
+spec fn lists_arcs(network: graph.Network, arcs: [(Int, Int)]) -> Bool {
+  size = network.graph.node_count
+  network.edge_count == arcs.size
+    and (every vertex in 0..size {
+      network.out_edges(vertex).size == network.successors(vertex).size
+        and every at, neighbor in network.successors(vertex) {
+          neighbor < size and joins(arcs, network.out_edges(vertex)[at], vertex, neighbor)
+        }
+    })
+    and every arc, (from, to) in arcs {
+      0 <= from < to < size
+        and is_listed(network, arc, from, to)
+        and is_listed(network, arc, to, from)
+    }
+}
+
+spec fn joins(arcs: [(Int, Int)], arc: Int, one: Int, other: Int) -> Bool {
+  0 <= arc < arcs.size and arcs[arc].0 == min(one, other) and arcs[arc].1 == max(one, other)
+}
+
+spec fn is_listed(network: graph.Network, arc: Int, vertex: Int, neighbor: Int) -> Bool {
+  require 0 <= vertex < network.graph.node_count
+
+  any at, each in network.successors(vertex) {
+    each == neighbor
+      and at < network.out_edges(vertex).size
+      and network.out_edges(vertex)[at] == arc
+  }
+}
+
+spec fn Solver.fits(self, network: graph.Network) -> Bool {
+  size = network.graph.node_count
+  @given.size == size
+    and @balances.size == size
+    and @distances.size == size
+    and @next_arcs.size == size
+    and @flows.size == @arcs.size
+    and lists_arcs(network, @arcs)
+}
+
+// Whether the flows are possible, and the balances are what they leave.
+spec fn Solver.adds_up(self) -> Bool {
+  is_feasible(@given, @arcs, @flows)
+    and every vertex, balance in @balances { balance == left_at(@given, @arcs, @flows, vertex) }
+}
+
+// Whether these are all vertices, and none has an unmet demand.
+spec fn Solver.can_give(self, vertices: [u32]) -> Bool {
+  every vertex in vertices { vertex < @balances.size and @balances[vertex] >= 0 }
+}
+
+spec fn Solver.is_sound(self, network: graph.Network) -> Bool {
+  @fits(network) and @adds_up() and @can_give(@arrivals.items())
+}
+
+// Whether a call has left the problem as it was, and made no new demand.
+spec fn Solver.follows(self, earlier: Solver) -> Bool {
+  @given == earlier.given
+    and @arcs == earlier.arcs
+    and @balances.size == earlier.balances.size
+    and every vertex, balance in earlier.balances {
+      if balance >= 0 { @balances[vertex] >= 0 }
+    }
+}
+
+// Whether the search has found every vertex that has an open arc to this one.
+spec fn Solver.is_searched(self, network: graph.Network, vertex: Int, count: Int) -> Bool {
+  require @fits(network), 0 <= vertex < @balances.size
+
+  every at, neighbor in network.successors(vertex) {
+    if at < count and (neighbor < vertex or @flows[network.out_edges(vertex)[at]] > 0) {
+      @distances[neighbor] != cut_off
+    }
+  }
+}
+
+// Whether every vertex that has a route to an unmet demand has a distance.
+spec fn Solver.is_measured(self, network: graph.Network) -> Bool {
+  require @fits(network)
+
+  every vertex, distance in @distances {
+    if distance == cut_off {
+      @balances[vertex] >= 0
+    } else {
+      @is_searched(network, vertex, network.successors(vertex).size)
+    }
+  }
+}
+
+// Whether the search has found just the vertices that have a distance.
+spec fn Solver.has_found(self, found: [u32]) -> Bool {
+  found.size == @distances.count(distance => distance != cut_off)
+    and (every at, vertex in found {
+      vertex < @distances.size and @distances[vertex] <= at and @distances[vertex] != cut_off
+    })
+    and every vertex, distance in @distances {
+      if distance != cut_off {
+        any each in found { each == vertex }
+      }
+    }
+}
