@@ -34,6 +34,7 @@ pub type Dag {
   order: List<Int>,
   ranks: List<Int>,
 }
+  claim is_small_enough(@node_count, @edges)
   claim is_ranking(@node_count, @order, @ranks)
   // Every edge leads to a later node, so there's no cycle.
   claim every edge in @edges { leads_forward(edge, @ranks) }

@@ -6,7 +6,7 @@
 part proofs/solver
 
 import graph
-import ./proofs/flow { inflow, outflow, one_arc_changes, totals_cover_each_arc }
+import ./proofs/flow { inflow, outflow, one_arc_changes, totals_are_limited, totals_cover_each_arc }
 
 // The distance of a vertex that has no route to an unmet demand.
 const cut_off: u32 = 0xffff_ffff
@@ -15,6 +15,15 @@ const cut_off: u32 = 0xffff_ffff
 // vertices where it could are one side of a minimum cut. Supply that isn't needed may be left at
 // any vertex that it can get to.
 pub data Routing { flows: List<i128>, leads_to_demand: List<Bool> }
+
+// Whether the graph package can hold the network, each balance fits in 64 bits, and each arc leads
+// to a vertex with a higher number.
+pub spec fn is_solvable(balances: [i128], arcs: [(Int, Int)]) -> Bool {
+  balances.size <= 1 << 30
+    and arcs.size <= 1 << 30
+    and (every balance in balances { -(1 << 63) <= balance <= 1 << 63 })
+    and every arc in arcs { 0 <= arc.0 < arc.1 < balances.size }
+}
 
 // Whether no flow is negative, and each vertex only passes on what it has beyond its own demand.
 pub spec fn is_feasible(balances: [i128], arcs: [(Int, Int)], flows: [i128]) -> Bool {
@@ -61,13 +70,15 @@ pub spec fn is_best(balances: [i128], arcs: [(Int, Int)], routing: Routing) -> B
 // A vertex tries its arcs in the order given, which can matter a great deal to the time.
 pub fn route(take balances: List<i128>, arcs: [(Int, Int)]) -> Routing {
   require arcs.all(((from, to)) => 0 <= from < to < balances.size)
+  proved require is_solvable(balances, arcs)
   claim is_best(balances, arcs, result)
+  claim never panics
 
   network = graph.Network.undirected(balances.size, arcs) else panic("the network is too large")
   var solver = Solver {
     flows: List.filled(arcs.size, i128(0)),
     distances: List.filled(balances.size, cut_off),
-    next_arcs: List.filled(balances.size, u32(0)),
+    next_arcs: List<Size>.filled(balances.size, 0),
     given: proof_only(balances),
     arcs: proof_only(arcs),
     balances,
@@ -110,10 +121,11 @@ type Solver {
   // A lower bound on the number of steps from each vertex to an unmet demand.
   distances: List<u32>,
   // Where to resume in each vertex's arcs. The earlier ones lead no closer to a demand.
-  next_arcs: List<u32>,
+  next_arcs: List<Size>,
   // The vertices that became holders during this sweep, farthest first.
   arrivals: Deque<u32> = Deque(),
-  // How many arcs have been looked at since the distances were measured.
+  // How many arcs have been looked at since the distances were measured. It's only compared with a
+  // small limit, so it can stop at the largest Int.
   work: Int = 0,
   // The balances and arcs that route was given.
   given: ProofOnly<List<i128>>,
@@ -127,6 +139,7 @@ fn Solver.is_open(self, from: u32, to: u32, arc: u32) -> Bool { from < to or @fl
 fn Solver.measure_distances(edit self, network: graph.Network) -> List<u32> {
   proved require @is_sound(network)
   claim @is_sound(network) and @follows(old self) and @can_give(result)
+  claim never panics
   claim @is_measured(network)
   claim if result.is_empty() {
     every vertex, balance in @balances { balance <= 0 or @distances[vertex] == cut_off }
@@ -193,6 +206,7 @@ fn Solver.measure_distances(edit self, network: graph.Network) -> List<u32> {
 fn Solver.sweep(edit self, network: graph.Network, take holders: List<u32>) -> List<u32> {
   proved require @is_sound(network), @can_give(holders)
   claim @is_sound(network) and @follows(old self) and @can_give(result)
+  claim never panics
 
   var stuck = List<u32>()
   while @take_farthest(edit holders) is some(vertex) {
@@ -219,18 +233,19 @@ fn Solver.take_farthest(edit self, edit holders: List<u32>) -> u32? {
 fn Solver.discharge(edit self, network: graph.Network, vertex: u32) {
   proved require @is_sound(network), @can_give([vertex])
   claim @is_sound(network) and @follows(old self)
+  claim never panics
 
   neighbors = network.successors(vertex)
   arcs = network.out_edges(vertex)
-  for at in Int(@next_arcs[vertex])..neighbors.size {
+  for at in @next_arcs[vertex]..neighbors.size {
     invariant @is_sound(network), @follows(old self)
 
-    @work += 1
+    @work = @work.saturating_add(1)
     is_closer = @distances[neighbors[at]] < @distances[vertex]
     if is_closer and @is_open(vertex, neighbors[at], arcs[at]) {
       @push(vertex, neighbors[at], arcs[at])
       if @balances[vertex] == 0 {
-        @next_arcs[vertex] = u32(at)
+        @next_arcs[vertex] = at
         return
       }
     }
@@ -242,9 +257,13 @@ fn Solver.push(edit self, from: u32, to: u32, arc: u32) {
     @can_give(@arrivals.items()),
     @can_give([from]),
     @balances.size == @given.size
+  proved require is_solvable(@given, @arcs)
   proved require to < @balances.size, from != to, joins(@arcs, arc, from, to)
   claim @adds_up() and @can_give(@arrivals.items()) and @follows(old self)
+  claim never panics
 
+  proof amounts_are_limited(self, from)
+  proof amounts_are_limited(self, to)
   proof totals_cover_each_arc(@arcs, @flows, @arcs.size, to)
   amount = if from < to { @balances[from] } else { min(@balances[from], @flows[arc]) }
   @flows[arc] += if from < to { amount } else { -amount }
@@ -262,6 +281,10 @@ fn Solver.push(edit self, from: u32, to: u32, arc: u32) {
 
 // Raises a vertex's distance to one more than that of its closest open neighbor.
 fn Solver.relabel(edit self, network: graph.Network, vertex: u32) {
+  proved require @is_sound(network), @can_give([vertex])
+  claim @is_sound(network) and @follows(old self)
+  claim never panics
+
   neighbors = network.successors(vertex)
   arcs = network.out_edges(vertex)
   var closest = cut_off
@@ -274,5 +297,5 @@ fn Solver.relabel(edit self, network: graph.Network, vertex: u32) {
   // No route has as many steps as there are vertices.
   @distances[vertex] = if closest < @distances.size - 1 { closest + 1 } else { cut_off }
   @next_arcs[vertex] = 0
-  @work += neighbors.size
+  @work = @work.saturating_add(neighbors.size)
 }

@@ -59,3 +59,41 @@ pub proof fn totals_cover_each_arc(arcs: [(Int, Int)], flows: [i128], count: Int
 
   if count > 0 { totals_cover_each_arc(arcs, flows, count - 1, vertex) }
 }
+
+// The flow from the vertices before this one to it or to later ones, along the first `count` arcs.
+spec fn crossing(arcs: [(Int, Int)], flows: [i128], count: Int, vertex: Int) -> Int {
+  if not (0 < count <= min(arcs.size, flows.size)) { return 0 }
+  crossing(arcs, flows, count - 1, vertex)
+    + if arcs[count - 1].0 < vertex <= arcs[count - 1].1 { flows[count - 1] } else { 0 }
+}
+
+proof fn crossing_steps(arcs: [(Int, Int)], flows: [i128], count: Int, vertex: Int) {
+  require flows.size == arcs.size, 0 <= count <= arcs.size, every flow in flows { flow >= 0 }
+  require every arc in arcs { 0 <= arc.0 < arc.1 }
+  decreases count
+
+  spec passing = crossing(arcs, flows, count, vertex) - inflow(arcs, flows, count, vertex)
+  claim passing >= 0
+  claim crossing(arcs, flows, count, vertex + 1) == passing + outflow(arcs, flows, count, vertex)
+  claim crossing(arcs, flows, count, 0) == 0
+
+  if count > 0 { crossing_steps(arcs, flows, count - 1, vertex) }
+}
+
+// Arcs only lead forward, so if no vertex adds more than 2^63, the flow grows by no more than that
+// from one vertex to the next.
+pub proof fn totals_are_limited(arcs: [(Int, Int)], flows: [i128], vertex: Int) {
+  require flows.size == arcs.size, every flow in flows { flow >= 0 }
+  require vertex >= 0, every arc in arcs { 0 <= arc.0 < arc.1 }
+  require every each in 0..=vertex {
+    outflow(arcs, flows, arcs.size, each) <= inflow(arcs, flows, arcs.size, each) + (1 << 63)
+  }
+
+  claim inflow(arcs, flows, arcs.size, vertex) <= vertex * (1 << 63)
+
+  prove every each in 0..=vertex { crossing(arcs, flows, arcs.size, each) <= each * (1 << 63) } by {
+    crossing_steps(arcs, flows, arcs.size, each - 1)
+  }
+
+  crossing_steps(arcs, flows, arcs.size, vertex)
+}

@@ -2,6 +2,9 @@
 
 part of transport
 
+// No balance or flow can be more than all of the supply.
+const max_amount: i128 = 1 << 93
+
 // Whether the network lists each arc at both of its ends, and lists nothing else.
 spec fn lists_arcs(network: graph.Network, arcs: [(Int, Int)]) -> Bool {
   size = network.graph.node_count
@@ -40,6 +43,7 @@ spec fn Solver.fits(self, network: graph.Network) -> Bool {
     and @distances.size == size
     and @next_arcs.size == size
     and @flows.size == @arcs.size
+    and is_solvable(@given, @arcs)
     and lists_arcs(network, @arcs)
 }
 
@@ -47,6 +51,25 @@ spec fn Solver.fits(self, network: graph.Network) -> Bool {
 spec fn Solver.adds_up(self) -> Bool {
   is_feasible(@given, @arcs, @flows)
     and every vertex, balance in @balances { balance == left_at(@given, @arcs, @flows, vertex) }
+}
+
+proof fn amounts_are_limited(solver: Solver, vertex: Int) {
+  require solver.adds_up(), is_solvable(solver.given, solver.arcs)
+  require 0 <= vertex < solver.balances.size, solver.balances.size == solver.given.size
+  claim -(1 << 63) <= solver.balances[vertex] <= max_amount
+  claim every arc, (_, to) in solver.arcs {
+    if to == vertex { solver.flows[arc] <= max_amount }
+  }
+
+  prove every each in 0..=vertex {
+    outflow(solver.arcs, solver.flows, solver.arcs.size, each)
+      <= inflow(solver.arcs, solver.flows, solver.arcs.size, each) + (1 << 63)
+  } by {
+    totals_cover_each_arc(solver.arcs, solver.flows, solver.arcs.size, each)
+  }
+
+  totals_are_limited(solver.arcs, solver.flows, vertex)
+  totals_cover_each_arc(solver.arcs, solver.flows, solver.arcs.size, vertex)
 }
 
 // Whether these are all vertices, and none has an unmet demand.
