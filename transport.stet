@@ -3,10 +3,12 @@
 //
 // graph.Network.max_flow isn't used, since its capacities have only 32 bits.
 
-part proofs/solver
+part proofs/solver, proofs/progress
 
 import graph
-import ./proofs/flow { inflow, outflow, one_arc_changes, totals_are_limited, totals_cover_each_arc }
+import ./proofs/flow {
+  inflow, outflow, one_arc_changes, sum_grows, totals_are_limited, totals_cover_each_arc,
+}
 
 // The distance of a vertex that has no route to an unmet demand.
 const cut_off: u32 = 0xffff_ffff
@@ -73,11 +75,12 @@ pub fn route(take balances: List<i128>, arcs: [(Int, Int)]) -> Routing {
   proved require is_solvable(balances, arcs)
   claim is_best(balances, arcs, result)
   claim never panics
+  claim terminates
 
   network = graph.Network.undirected(balances.size, arcs) else panic("the network is too large")
   var solver = Solver {
     flows: List.filled(arcs.size, i128(0)),
-    distances: List.filled(balances.size, cut_off),
+    distances: List.filled(balances.size, u32(0)),
     next_arcs: List<Size>.filled(balances.size, 0),
     given: proof_only(balances),
     arcs: proof_only(arcs),
@@ -92,21 +95,30 @@ pub fn route(take balances: List<i128>, arcs: [(Int, Int)]) -> Routing {
   }
 
   spec start = solver
+  proof work_is_never_negative(solver)
 
   // Sweeping makes the distances stale, so they're measured again after this much work. A quarter
   // of what measuring takes was quicker than all of it, on graphs of many shapes.
   work_limit = (solver.balances.size + 2 * arcs.size) / 4
   loop {
-    invariant solver.is_sound(network), solver.follows(start)
+    invariant solver.is_sound(network), solver.follows(start), solver.work_left() >= 0
+    decreases solver.work_left()
 
     var holders = solver.measure_distances(network)
     if holders.is_empty() { break }
+    proof work_is_never_negative(solver)
 
     solver.work = 0
+    spec measured = solver.work_left()
     while not holders.is_empty() and solver.work <= work_limit {
       invariant solver.is_sound(network), solver.follows(start), solver.can_give(holders)
+      invariant 0 <= solver.work_left() <= measured
+      invariant solver.work_left() < measured
+        or (solver.work == 0 and holders.size > 0 and solver.are_holders(holders))
+      decreases (solver.work_left(), holders.size)
 
       holders = solver.sweep(network, holders)
+      proof work_is_never_negative(solver)
     }
   }
 
@@ -138,12 +150,14 @@ fn Solver.is_open(self, from: u32, to: u32, arc: u32) -> Bool { from < to or @fl
 // Makes the distances exact, by a breadth-first search back from the demands. Returns the holders.
 fn Solver.measure_distances(edit self, network: graph.Network) -> List<u32> {
   proved require @is_sound(network)
-  claim @is_sound(network) and @follows(old self) and @can_give(result)
-  claim never panics
-  claim @is_measured(network)
+  claim @is_sound(network) and @follows(old self) and @are_holders(result)
+  claim @is_measured(network) and @work_left() <= (old self).work_left()
   claim if result.is_empty() {
     every vertex, balance in @balances { balance <= 0 or @distances[vertex] == cut_off }
   }
+
+  claim never panics
+  claim terminates
 
   @distances.fill(cut_off)
   @next_arcs.fill(0)
@@ -163,7 +177,8 @@ fn Solver.measure_distances(edit self, network: graph.Network) -> List<u32> {
 
   var done = 0
   while done < found.size {
-    invariant @has_found(found), done <= found.size
+    invariant @has_found(found), done <= found.size, @is_breadth_first(found, done)
+    invariant every other, distance in @distances { distance >= (old @distances)[other] }
     invariant every other, balance in @balances {
       if balance < 0 { @distances[other] == 0 }
     }
@@ -172,12 +187,18 @@ fn Solver.measure_distances(edit self, network: graph.Network) -> List<u32> {
       @is_searched(network, other, network.successors(other).size)
     }
 
+    decreases @distances.size - done
+
     vertex = found[done]
     done += 1
 
     arcs = network.out_edges(vertex)
     for at, neighbor in network.successors(vertex) {
-      invariant @has_found(found), done <= found.size, found[done - 1] == vertex
+      invariant @has_found(found),
+        done <= found.size,
+        found[done - 1] == vertex,
+        @is_breadth_first(found, done - 1)
+      invariant every other, distance in @distances { distance >= (old @distances)[other] }
       invariant every other, balance in @balances {
         if balance < 0 { @distances[other] == 0 }
       }
@@ -195,6 +216,7 @@ fn Solver.measure_distances(edit self, network: graph.Network) -> List<u32> {
     }
   }
 
+  proof rising_is_progress(old self, self)
   found.retain(vertex => @balances[vertex] > 0)
   found
 }
@@ -206,17 +228,34 @@ fn Solver.measure_distances(edit self, network: graph.Network) -> List<u32> {
 fn Solver.sweep(edit self, network: graph.Network, take holders: List<u32>) -> List<u32> {
   proved require @is_sound(network), @can_give(holders)
   claim @is_sound(network) and @follows(old self) and @can_give(result)
-  claim never panics
+  claim @work_left() <= (old self).work_left()
+  claim if result.size > 0 or (holders.size > 0 and (old self).are_holders(holders)) {
+    @work_left() < (old self).work_left()
+  }
 
+  claim never panics
+  claim terminates
+
+  proof work_is_never_negative(self)
   var stuck = List<u32>()
   while @take_farthest(edit holders) is some(vertex) {
     invariant @is_sound(network), @follows(old self), @can_give(holders), @can_give(stuck)
+    invariant 0 <= @work_left() <= (old self).work_left()
+    invariant @work_left() < (old self).work_left()
+      or (stuck.is_empty()
+        and if (old holders).size > 0 and (old self).are_holders(old holders) {
+          holders.size > 0 and @are_holders(holders)
+        })
+
+    decreases (@work_left(), holders.size + @arrivals.size)
 
     @discharge(network, vertex)
     if @balances[vertex] > 0 {
       @relabel(network, vertex)
       if @distances[vertex] != cut_off { stuck.push(vertex) }
     }
+
+    proof work_is_never_negative(self)
   }
 
   stuck.sort_by_int(vertex => Int(@distances[vertex]))
@@ -232,13 +271,16 @@ fn Solver.take_farthest(edit self, edit holders: List<u32>) -> u32? {
 // Passes as much of a vertex's supply as it can to neighbors that are closer to a demand.
 fn Solver.discharge(edit self, network: graph.Network, vertex: u32) {
   proved require @is_sound(network), @can_give([vertex])
-  claim @is_sound(network) and @follows(old self)
+  claim @is_sound(network) and @follows(old self) and @distances == old @distances
+  claim @balances[vertex] == 0 or @is_blocked(network, vertex, network.successors(vertex).size)
+  claim @has_pushed_or_kept(old self)
   claim never panics
 
   neighbors = network.successors(vertex)
   arcs = network.out_edges(vertex)
   for at in @next_arcs[vertex]..neighbors.size {
-    invariant @is_sound(network), @follows(old self)
+    invariant @is_sound(network), @follows(old self), @has_pushed_or_kept(old self)
+    invariant @is_blocked(network, vertex, at)
 
     @work = @work.saturating_add(1)
     is_closer = @distances[neighbors[at]] < @distances[vertex]
@@ -259,7 +301,11 @@ fn Solver.push(edit self, from: u32, to: u32, arc: u32) {
     @balances.size == @given.size
   proved require is_solvable(@given, @arcs)
   proved require to < @balances.size, from != to, joins(@arcs, arc, from, to)
+  proved require @distances.size == @balances.size, @distances[to] < @distances[from]
   claim @adds_up() and @can_give(@arrivals.items()) and @follows(old self)
+  claim @has_pushed_or_kept(old self)
+  claim @balances[from] == 0 or (to < from and @flows[arc] == 0)
+  claim every other, flow in old @flows { other == arc or @flows[other] == flow }
   claim never panics
 
   proof amounts_are_limited(self, from)
@@ -271,6 +317,7 @@ fn Solver.push(edit self, from: u32, to: u32, arc: u32) {
   if @balances[to] <= 0 < @balances[to] + amount { @arrivals.push_back(to) }
   @balances[to] += amount
 
+  proof pushing_is_progress(old self, self, from, to, amount)
   prove every vertex, balance in @balances {
     balance == left_at(@given, @arcs, @flows, vertex)
       and (balance >= 0 or outflow(@arcs, @flows, @arcs.size, vertex) == 0)
@@ -282,13 +329,27 @@ fn Solver.push(edit self, from: u32, to: u32, arc: u32) {
 // Raises a vertex's distance to one more than that of its closest open neighbor.
 fn Solver.relabel(edit self, network: graph.Network, vertex: u32) {
   proved require @is_sound(network), @can_give([vertex])
+  proved require @is_blocked(network, vertex, network.successors(vertex).size)
   claim @is_sound(network) and @follows(old self)
+  claim if (old @distances)[vertex] == cut_off {
+    @distances == old @distances
+  } else {
+    @work_left() < (old self).work_left()
+  }
+
   claim never panics
 
   neighbors = network.successors(vertex)
   arcs = network.out_edges(vertex)
   var closest = cut_off
   for at, neighbor in neighbors {
+    invariant closest >= @distances[vertex]
+    invariant every earlier in 0..at {
+      if vertex < neighbors[earlier] or @flows[arcs[earlier]] > 0 {
+        closest <= @distances[neighbors[earlier]]
+      }
+    }
+
     if @distances[neighbor] < closest and @is_open(vertex, neighbor, arcs[at]) {
       closest = @distances[neighbor]
     }
@@ -298,4 +359,5 @@ fn Solver.relabel(edit self, network: graph.Network, vertex: u32) {
   @distances[vertex] = if closest < @distances.size - 1 { closest + 1 } else { cut_off }
   @next_arcs[vertex] = 0
   @work = @work.saturating_add(neighbors.size)
+  proof rising_is_progress(old self, self)
 }

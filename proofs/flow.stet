@@ -97,3 +97,16 @@ pub proof fn totals_are_limited(arcs: [(Int, Int)], flows: [i128], vertex: Int) 
 
   crossing_steps(arcs, flows, arcs.size, vertex)
 }
+
+// If no term shrinks, a sum grows by at least as much as any one term does.
+pub proof fn sum_grows(
+  items: [Int],
+  at: Int,
+  growth: Int,
+  before: fn(Int) -> Int,
+  after: fn(Int) -> Int,
+) {
+  require 0 <= at < items.size, before(items[at]) + growth <= after(items[at])
+  require every item in items { before(item) <= after(item) }
+  claim items.sum(before) + growth <= items.sum(after)
+}

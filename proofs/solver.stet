@@ -78,7 +78,11 @@ spec fn Solver.can_give(self, vertices: [u32]) -> Bool {
 }
 
 spec fn Solver.is_sound(self, network: graph.Network) -> Bool {
-  @fits(network) and @adds_up() and @can_give(@arrivals.items())
+  @fits(network)
+    and @adds_up()
+    and @can_give(@arrivals.items())
+    and @has_lower_bounds()
+    and @skips_only_blocked_arcs(network)
 }
 
 // Whether a call has left the problem as it was, and made no new demand.
@@ -91,13 +95,14 @@ spec fn Solver.follows(self, earlier: Solver) -> Bool {
     }
 }
 
-// Whether the search has found every vertex that has an open arc to this one.
+// Whether the search has been along this vertex's first `count` arcs. Each neighbor that has an
+// open one is then at most one step farther.
 spec fn Solver.is_searched(self, network: graph.Network, vertex: Int, count: Int) -> Bool {
   require @fits(network), 0 <= vertex < @balances.size
 
   every at, neighbor in network.successors(vertex) {
     if at < count and (neighbor < vertex or @flows[network.out_edges(vertex)[at]] > 0) {
-      @distances[neighbor] != cut_off
+      @distances[neighbor] <= @distances[vertex] + 1
     }
   }
 }
