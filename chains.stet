@@ -4,7 +4,7 @@
 pub module
 
 part dag, sorting, network, unordered, cover, paths
-part proofs/sorting, proofs/reach, proofs/weight, proofs/counting
+part proofs/sorting, proofs/reach, proofs/weight, proofs/counting, proofs/traffic
 
 import graph
 import ./proofs/flow { inflow, outflow }

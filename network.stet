@@ -19,16 +19,19 @@ fn Dag.exit(self, node: Int) -> Int { 2 * @ranks[node] + 1 }
 // Gives each node at least as many machines as its weight, with the fewest machines in all.
 fn Dag.least_traffic(self, weights: [Int]) -> Traffic {
   require weights.size == @node_count
-  claim result.sides.size == @node_count
-  claim every node, side in result.sides {
-    if side == :within { weights[node] > 0 }
-  }
+  claim @is_least(weights, result)
+  claim never panics
+  claim terminates
 
   // The edges come first, so that the solver tries them before it passes through a node. In the
   // other order it takes quadratic time on some deep graphs, such as the tall grid in
   // test/weights.stet.
   var arcs = @edge_arcs()
-  for node in 0..@node_count { arcs.push((@entrance(node), @exit(node))) }
+  for node in 0..@node_count {
+    invariant arcs.size == @edges.size + node and @has_arcs(arcs)
+
+    arcs.push((@entrance(node), @exit(node)))
+  }
 
   routing = transport.route(@balances(weights), arcs)
   sides = List<Side>.filled_by(@node_count, node => {
@@ -36,7 +39,32 @@ fn Dag.least_traffic(self, weights: [Int]) -> Traffic {
     if routing.leads_to_demand[@entrance(node)] and weights[node] > 0 { :within } else { :after }
   })
 
-  Traffic { flows: routing.flows[..@edges.size], sides }
+  traffic = Traffic { flows: routing.flows[..@edges.size], sides }
+  prove every node, side in traffic.sides {
+    suits(
+      side,
+      max(weights[node], 0),
+      @arriving(traffic.flows, node),
+      @leaving(traffic.flows, node),
+    )
+  } by {
+    totals_at_node(self, arcs, routing.flows, arcs.size, node)
+    flow.totals_cover_each_arc(arcs, routing.flows, arcs.size, @entrance(node))
+    flow.totals_cover_each_arc(arcs, routing.flows, arcs.size, @exit(node))
+    transport.inflow_is_limited(@balances(weights), arcs, routing.flows, @entrance(node))
+    prove arcs[@edges.size + node].0 == @entrance(node)
+  }
+
+  prove every at, (from, to) in @edges {
+    (traffic.sides[from] == :before or traffic.sides[to] == :after)
+      and (traffic.sides[from] != :before or traffic.sides[to] != :after or traffic.flows[at] == 0)
+  } by {
+    flow.totals_cover_each_arc(arcs, routing.flows, arcs.size, @entrance(to))
+    totals_at_node(self, arcs, routing.flows, arcs.size, to)
+    prove arcs[at].0 == @exit(from) and arcs[@edges.size + to].0 == @entrance(to)
+  }
+
+  traffic
 }
 
 // An arc for each edge, in the same order.
@@ -45,8 +73,18 @@ fn Dag.edge_arcs(self) -> List<(Int, Int)> {
 }
 
 fn Dag.balances(self, weights: [Int]) -> List<i128> {
+  proved require weights.size == @node_count
+  claim @has_balances(weights, result)
+  claim every balance in result { -(1 << 63) <= balance <= 1 << 63 }
+  claim never panics
+
   var balances = List.filled(2 * @node_count, i128(0))
   for node, weight in weights {
+    invariant every other in 0..node {
+      balances[@entrance(other)] == -max(weights[other], 0)
+        and balances[@exit(other)] == max(weights[other], 0)
+    }
+
     balances[@entrance(node)] = -max(weight, 0)
     balances[@exit(node)] = max(weight, 0)
   }

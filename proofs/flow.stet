@@ -110,3 +110,60 @@ pub proof fn sum_grows(
   require every item in items { before(item) <= after(item) }
   claim items.sum(before) + growth <= items.sum(after)
 }
+
+// If the arcs with flow that start at some vertices are those that end at some others, as much
+// leaves the first as arrives at the second.
+pub proof fn leaving_is_arriving(
+  arcs: [(Int, Int)],
+  flows: [i128],
+  count: Int,
+  starts: [Bool],
+  ends: [Bool],
+) {
+  require flows.size == arcs.size, 0 <= count <= arcs.size, ends.size == starts.size
+  require every arc, (from, to) in arcs {
+    0 <= from < starts.size
+      and 0 <= to < ends.size
+      and (flows[arc] == 0 or starts[from] == ends[to])
+  }
+
+  decreases count
+  claim range_list(0, starts.size)
+      .sum(vertex => if starts[vertex] { outflow(arcs, flows, count, vertex) } else { 0 })
+    == range_list(0, starts.size)
+      .sum(vertex => if ends[vertex] { inflow(arcs, flows, count, vertex) } else { 0 })
+
+  if count > 0 {
+    leaving_is_arriving(arcs, flows, count - 1, starts, ends)
+    sum_differs_at(
+      range_list(0, starts.size),
+      arcs[count - 1].0,
+      vertex => if starts[vertex] { outflow(arcs, flows, count, vertex) } else { 0 },
+      vertex => if starts[vertex] { outflow(arcs, flows, count - 1, vertex) } else { 0 },
+    )
+    sum_differs_at(
+      range_list(0, starts.size),
+      arcs[count - 1].1,
+      vertex => if ends[vertex] { inflow(arcs, flows, count, vertex) } else { 0 },
+      vertex => if ends[vertex] { inflow(arcs, flows, count - 1, vertex) } else { 0 },
+    )
+  }
+}
+
+// All the flow arrives somewhere.
+pub proof fn inflows_add_up(arcs: [(Int, Int)], flows: [i128], count: Int, size: Int) {
+  require flows.size == arcs.size, 0 <= count <= arcs.size, every arc in arcs { 0 <= arc.1 < size }
+  decreases count
+  claim range_list(0, size).sum(vertex => inflow(arcs, flows, count, vertex))
+    == flows[..count].sum()
+
+  if count > 0 {
+    inflows_add_up(arcs, flows, count - 1, size)
+    sum_differs_at(
+      range_list(0, size),
+      arcs[count - 1].1,
+      vertex => inflow(arcs, flows, count, vertex),
+      vertex => inflow(arcs, flows, count - 1, vertex),
+    )
+  }
+}

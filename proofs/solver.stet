@@ -3,7 +3,7 @@
 part of transport
 
 // No balance or flow can be more than all of the supply.
-const max_amount: i128 = 1 << 93
+pub const max_amount: i128 = 1 << 93
 
 // Whether the network lists each arc at both of its ends, and lists nothing else.
 spec fn lists_arcs(network: graph.Network, arcs: [(Int, Int)]) -> Bool {
@@ -61,15 +61,23 @@ proof fn amounts_are_limited(solver: Solver, vertex: Int) {
     if to == vertex { solver.flows[arc] <= max_amount }
   }
 
+  inflow_is_limited(solver.given, solver.arcs, solver.flows, vertex)
+  totals_cover_each_arc(solver.arcs, solver.flows, solver.arcs.size, vertex)
+}
+
+pub proof fn inflow_is_limited(balances: [i128], arcs: [(Int, Int)], flows: [i128], vertex: Int) {
+  require is_solvable(balances, arcs),
+    is_feasible(balances, arcs, flows),
+    0 <= vertex < balances.size
+  claim inflow(arcs, flows, arcs.size, vertex) <= max_amount - (1 << 63)
+
   prove every each in 0..=vertex {
-    outflow(solver.arcs, solver.flows, solver.arcs.size, each)
-      <= inflow(solver.arcs, solver.flows, solver.arcs.size, each) + (1 << 63)
+    outflow(arcs, flows, arcs.size, each) <= inflow(arcs, flows, arcs.size, each) + (1 << 63)
   } by {
-    totals_cover_each_arc(solver.arcs, solver.flows, solver.arcs.size, each)
+    totals_cover_each_arc(arcs, flows, arcs.size, each)
   }
 
-  totals_are_limited(solver.arcs, solver.flows, vertex)
-  totals_cover_each_arc(solver.arcs, solver.flows, solver.arcs.size, vertex)
+  totals_are_limited(arcs, flows, vertex)
 }
 
 // Whether these are all vertices, and none has an unmet demand.
