@@ -4,7 +4,8 @@
 pub module
 
 part dag, sorting, network, unordered, cover, paths
-part proofs/sorting, proofs/reach, proofs/weight, proofs/counting, proofs/traffic
+part proofs/sorting, proofs/reach, proofs/weight, proofs/counting
+part proofs/traffic, proofs/starts
 
 import graph
 import ./proofs/flow { inflow, outflow }

@@ -60,9 +60,15 @@ pub fn Dag.fewest_chains(self) -> ChainCover {
     cover_is_no_smaller(self, result.chains, other)
   }
 
-  traffic = @least_traffic(List.filled(@node_count, 1))
-  chains = @link_up(@previous_jobs(traffic.flows))
+  claim never panics
+  claim terminates
+
+  needs = List.filled(@node_count, 1)
+  traffic = @least_traffic(needs)
+  previous = @previous_jobs(traffic.flows)
+  chains = @link_up(previous)
   unordered = @nodes_within(traffic.sides)
+  proof starts_match_cut(self, needs, traffic, previous, unordered)
   if chains.size != unordered.size { panic("the solver's chains aren't the fewest") }
   ChainCover { chains, unordered }
 }
@@ -70,7 +76,13 @@ pub fn Dag.fewest_chains(self) -> ChainCover {
 // Follows the machines through the graph, and has one of those that visit each node run it. Returns
 // the node that each one's machine ran just before it, if any.
 fn Dag.previous_jobs(self, flows: [i128]) -> List<Int?> {
-  claim result.size == @node_count
+  proved require flows.size == @edges.size, every flow in flows { flow >= 0 }
+  proved require every node in 0..@node_count {
+    @leaving(flows, node) <= max(@arriving(flows, node), 1)
+  }
+
+  claim @are_links(result) and @starts_where_none_arrive(flows, result)
+  claim never panics
   claim every node, previous in result {
     if previous is some(job) { @reaches(job, node) }
   }
@@ -80,23 +92,84 @@ fn Dag.previous_jobs(self, flows: [i128]) -> List<Int?> {
 
   // The machines that have arrived at each node. A machine is known by the last node that it ran.
   var waiting = List.filled(@node_count, List<Int>())
-  for node in @order {
+
+  // The flow along the edges that have been followed so far.
+  spec var sent = flows.map(_ => i128(0))
+  prove every to in 0..@node_count { @arriving(sent, to) == 0 } by {
+    flow.totals_cover_each_arc(@edges, sent, @edges.size, to)
+  }
+
+  for rank, node in @order {
+    invariant @tracks_machines(waiting, [], previous_jobs, rank), sent.size == flows.size
+    invariant every edge, (from, _) in @edges {
+      sent[edge] == if @ranks[from] < rank { flows[edge] } else { 0 }
+    }
+
+    invariant every to, jobs in waiting {
+      if @ranks[to] < rank {
+        (previous_jobs[to] is none) == (@arriving(flows, to) == 0)
+      } else {
+        jobs.size == @arriving(sent, to)
+      }
+    }
+
     // A machine only moves along edges, so its last job reaches wherever it is.
     invariant every to, jobs in waiting {
       every job in jobs { @reaches(job, to) }
     }
 
+    invariant every jobs in waiting {
+      every job in jobs { @has_node(job) }
+    }
+
+    proof flow.totals_of_part(@edges, sent, flows, @edges.size, node)
+    proof flow.totals_cover_each_arc(@edges, sent, @edges.size, node)
     var machines = replace(edit waiting[node], [])
+    prove @tracks_machines(waiting, machines, previous_jobs, rank)
+    prove if machines.last() is some(job) {
+      @has_node(job) and machines.count_of(job) > 0 and @ranks[job] < rank
+    }
+
+    prove every job in 0..@node_count { appearances(waiting, job) >= 0 }
     previous_jobs[node] = machines.pop()
     machines.push(node)
-    for edge in departures[node] {
+    for at, edge in departures[node] {
+      invariant @tracks_machines(waiting, machines, previous_jobs, rank + 1),
+        sent.size == flows.size
+      invariant every other, (from, _) in @edges {
+        sent[other]
+          == if @ranks[from] < rank or departures[node][..at].has(other) { flows[other] } else { 0 }
+      }
+
+      invariant every to, jobs in waiting {
+        if @ranks[to] > rank { jobs.size == @arriving(sent, to) }
+      }
+
+      invariant machines.size + @leaving(sent, node) == max(@arriving(flows, node), 1)
       invariant every to, jobs in waiting {
         every job in jobs { @reaches(job, to) }
       }
 
       invariant every job in machines { job == node or @reaches(job, node) }
+      invariant every jobs in waiting {
+        every job in jobs { @has_node(job) }
+      }
+
+      invariant every job in machines { @has_node(job) }
 
       to = @edges[edge].1
+      spec earlier = sent
+      spec sent = sent.with_item_at(edge, flows[edge])
+      proof flow.totals_of_part(@edges, sent, flows, @edges.size, node)
+      prove every other in 0..@node_count {
+        @arriving(sent, other)
+            == @arriving(earlier, other) + (if other == to { flows[edge] } else { 0 })
+          and @leaving(sent, other)
+            == @leaving(earlier, other) + (if other == node { flows[edge] } else { 0 })
+      } by {
+        flow.one_arc_changes(@edges, earlier, sent, edge, @edges.size, other)
+      }
+
       merge(edit waiting[to], detach(edit machines, Int(flows[edge])))
     }
   }
@@ -106,13 +179,28 @@ fn Dag.previous_jobs(self, flows: [i128]) -> List<Int?> {
 
 // For each node, the indexes of the edges from it that have any flow.
 fn Dag.edges_with_flow(self, flows: [i128]) -> List<List<Int>> {
+  proved require flows.size == @edges.size
   claim result.size == @node_count
+  claim every edges in result { is_ascending(edges) }
+  claim every edge, (from, _) in @edges {
+    if flows[edge] > 0 { result[from].has(edge) }
+  }
+
+  claim never panics
   claim every node, edges in result {
     every edge in edges { 0 <= edge < @edges.size and @edges[edge].0 == node }
   }
 
   var by_node = List.filled(@node_count, List<Int>())
   for edge, (from, _) in @edges {
+    invariant every edges in by_node {
+      is_ascending(edges) and every earlier in edges { earlier < edge }
+    }
+
+    invariant every earlier in 0..edge {
+      if flows[earlier] > 0 { by_node[@edges[earlier].0].has(earlier) }
+    }
+
     if flows[edge] > 0 { by_node[from].push(edge) }
   }
 
@@ -125,6 +213,10 @@ fn detach(edit items: List<Int>, count: Int) -> List<Int> {
   require 0 <= count <= items.size
   claim every item in result { (old items).has(item) }
   claim every item in items { (old items).has(item) }
+  claim result.size == count and items.size == (old items).size - count
+  claim every item: Int {
+    result.count_of(item) + items.count_of(item) == (old items).count_of(item)
+  }
 
   if 2 * count <= items.size { return items.split_off(items.size - count) }
   rest = items.split_off(count)
@@ -133,6 +225,10 @@ fn detach(edit items: List<Int>, count: Int) -> List<Int> {
 
 fn merge(edit items: List<Int>, take more: List<Int>) {
   claim every item in items { (old items).has(item) or (old more).has(item) }
+  claim items.size == (old items).size + (old more).size
+  claim every item: Int {
+    items.count_of(item) == (old items).count_of(item) + (old more).count_of(item)
+  }
 
   if more.size > items.size { swap(edit items, edit more) }
   items.extend(more)
@@ -141,9 +237,12 @@ fn merge(edit items: List<Int>, take more: List<Int>) {
 // Puts each node just after its previous one, or at the start of a sequence if it has none.
 fn Dag.link_up(self, previous: [Int?]) -> List<List<Int>> {
   require previous.size == @node_count
+  proved require @are_links(previous)
   claim @is_partition(result)
   claim first_nodes_ascend(result)
   claim every sequence in result { follows_links(sequence, previous) }
+  claim result.size == @start_count(previous, @node_count)
+  claim never panics
 
   var sequences = List<List<Int>>(), sequence_of = List.filled(@node_count, 0)
   for rank, node in @order {
@@ -157,6 +256,16 @@ fn Dag.link_up(self, previous: [Int?]) -> List<List<Int>> {
 
     invariant sequences.all_distinct(sequence => sequence[0])
 
+    invariant sequences.size == @start_count(previous, rank)
+
+    // A node stays at the end of its sequence until the one that follows it is added.
+    invariant every other in 0..@node_count {
+      if @ranks[other] >= rank and previous[other] is some(before) and @ranks[before] < rank {
+        sequences.get(sequence_of[before])?.last() == before
+      }
+    }
+
+    proof next_may_start(self, previous, rank)
     if previous[node] is some(before) {
       sequence_of[node] = sequence_of[before]
       edit sequence = sequences[sequence_of[node]]

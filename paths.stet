@@ -52,11 +52,21 @@ pub fn Dag.fewest_paths(self) -> PathCover {
     paths_are_no_fewer(self, other, result.bottleneck)
   }
 
+  claim never panics
+  claim terminates
+
   // No arc passes through a node, so this is a maximum matching of exits to entrances.
-  routing = transport.route(@balances(List.filled(@node_count, 1)), @edge_arcs())
-  paths = @link_up(@direct_previous_jobs(routing.flows))
-  bottleneck =
-    @bottleneck_at(List.filled_by(@node_count, node => routing.leads_to_demand[@entrance(node)]))
+  needs = List.filled(@node_count, 1)
+  routing = transport.route(@balances(needs), @edge_arcs())
+  is_member = List.filled_by(@node_count, node => routing.leads_to_demand[@entrance(node)])
+  spec is_used_up =
+    range_list(0, @node_count).map(node => routing.leads_to_demand[2 * @ranks[node] + 1])
+  proof routing_is_matching(self, @balances(needs), @edge_arcs(), routing, is_member, is_used_up)
+
+  previous = @direct_previous_jobs(routing.flows)
+  paths = @link_up(previous)
+  bottleneck = @bottleneck_at(is_member)
+  proof starts_match_bottleneck(self, routing.flows, is_member, is_used_up, previous, bottleneck)
   if paths.size != bottleneck.nodes.size - bottleneck.predecessors.size {
     panic("the solver's paths aren't the fewest")
   }
@@ -67,13 +77,33 @@ pub fn Dag.fewest_paths(self) -> PathCover {
 // Returns the node that each one directly follows, if any. The solver may leave spare machines at a
 // node's entrance, and then any of them will do.
 fn Dag.direct_previous_jobs(self, flows: [i128]) -> List<Int?> {
-  claim result.size == @node_count
+  proved require flows.size == @edges.size, every flow in flows { flow >= 0 }
+  proved require every node in 0..@node_count { @leaving(flows, node) <= 1 }
+  claim @are_links(result) and @starts_where_none_arrive(flows, result)
+  claim never panics
   claim every node, previous in result {
     if previous is some(job) { @has_edge(job, node) }
   }
 
   var previous_jobs = List<Int?>.filled(@node_count, none)
   for edge, (from, to) in @edges {
+    invariant every node, previous in previous_jobs {
+      if previous is some(job) {
+        inflow(@edges, flows, edge, node) > 0
+          and any at in 0..edge { @edges[at] == (job, node) and flows[at] > 0 }
+      } else {
+        inflow(@edges, flows, edge, node) == 0
+      }
+    }
+
+    invariant @are_links(previous_jobs)
+
+    prove every at in 0..edge {
+      if @edges[at].0 == from { flows[at] + flows[edge] <= 1 }
+    } by {
+      flow.outflow_covers_two_arcs(@edges, flows, @edges.size, at, edge)
+    }
+
     if flows[edge] > 0 { previous_jobs[to] = from }
   }
 
@@ -84,6 +114,8 @@ fn Dag.bottleneck_at(self, is_member: [Bool]) -> Bottleneck {
   require is_member.size == @node_count
   claim @is_bottleneck(result) and @has_only_real_predecessors(result)
   claim is_ascending(result.nodes) and is_ascending(result.predecessors)
+  claim every node, is_set in is_member { result.nodes.has(node) == is_set }
+  claim never panics
 
   var is_predecessor = List.filled(@node_count, false)
   for at, (from, to) in @edges {

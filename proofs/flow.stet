@@ -167,3 +167,40 @@ pub proof fn inflows_add_up(arcs: [(Int, Int)], flows: [i128], count: Int, size:
     )
   }
 }
+
+// What leaves a vertex is at least the flow on any two of its arcs.
+pub proof fn outflow_covers_two_arcs(
+  arcs: [(Int, Int)],
+  flows: [i128],
+  count: Int,
+  one: Int,
+  other: Int,
+) {
+  require flows.size == arcs.size, every flow in flows { flow >= 0 }
+  require 0 <= one < other < count <= arcs.size, arcs[one].0 == arcs[other].0
+  decreases count
+  claim flows[one] + flows[other] <= outflow(arcs, flows, count, arcs[one].0)
+
+  totals_cover_each_arc(arcs, flows, count - 1, arcs[one].0)
+  if other < count - 1 { outflow_covers_two_arcs(arcs, flows, count - 1, one, other) }
+}
+
+// Part of the flows has no more leaving a vertex, and as much arriving if it has all of its arcs.
+pub proof fn totals_of_part(
+  arcs: [(Int, Int)],
+  part: [i128],
+  flows: [i128],
+  count: Int,
+  vertex: Int,
+) {
+  require part.size == arcs.size, flows.size == arcs.size, 0 <= count <= arcs.size
+  require every arc, (_, to) in arcs {
+    part[arc] <= flows[arc] and (to != vertex or part[arc] == flows[arc])
+  }
+
+  decreases count
+  claim inflow(arcs, part, count, vertex) == inflow(arcs, flows, count, vertex)
+  claim outflow(arcs, part, count, vertex) <= outflow(arcs, flows, count, vertex)
+
+  if count > 0 { totals_of_part(arcs, part, flows, count - 1, vertex) }
+}
