@@ -39,9 +39,16 @@ pub fn Dag.heaviest_unordered(self, weights: [Int]) -> WeightedSet {
   traffic = @least_traffic(weights)
   nodes = @nodes_within(traffic.sides)
   var weight: i128 = 0
-  for node in nodes { weight += weights[node] }
+  for at, node in nodes {
+    invariant weight == weight_of(nodes[..at], weights)
 
-  proof machines_match_cut(self, weights, traffic, nodes)
+    weight += weights[node]
+  }
+
+  prove weight == @new_machines(weights, traffic.flows) by {
+    machines_match_cut(self, weights, traffic, nodes)
+  }
+
   if weight != @machines_needed(weights, traffic.flows) { panic("the solver's set is too light") }
   WeightedSet { nodes, weight }
 }
@@ -80,8 +87,7 @@ fn Dag.machines_needed(self, weights: [Int], flows: [i128]) -> i128 {
   }
 
   claim @none_is_heavier(result, weights)
-  claim result
-    == range_list(0, @node_count).sum(node => max(weights[node] - @arriving(flows, node), 0))
+  claim result == @new_machines(weights, flows)
   claim never panics
 
   var arriving = List.filled(@node_count, i128(0)), leaving = List.filled(@node_count, i128(0))

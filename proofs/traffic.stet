@@ -10,6 +10,13 @@ spec fn Dag.leaving(self, flows: [i128], node: Int) -> Int {
   outflow(@edges, flows, @edges.size, node)
 }
 
+// How many machines the nodes need, beyond those that arrive along edges.
+spec fn Dag.new_machines(self, weights: [Int], flows: [i128]) -> Int {
+  require weights.size == @node_count
+
+  range_list(0, @node_count).sum(node => max(weights[node] - @arriving(flows, node), 0))
+}
+
 // Whether there's an arc for each edge, and any later ones pass through the nodes in turn.
 spec fn Dag.has_arcs(self, arcs: [(Int, Int)]) -> Bool {
   @edges.size <= arcs.size <= @edges.size + @node_count
@@ -75,8 +82,7 @@ proof fn totals_at_node(dag: Dag, arcs: [(Int, Int)], flows: [i128], count: Int,
 proof fn machines_match_cut(dag: Dag, weights: [Int], traffic: Traffic, nodes: [Int]) {
   require dag.is_least(weights, traffic), dag.is_node_set(nodes)
   require every node, side in traffic.sides { nodes.has(node) == (side == :within) }
-  claim weight_of(nodes, weights) == range_list(0, dag.node_count)
-    .sum(node => max(weights[node] - dag.arriving(traffic.flows, node), 0))
+  claim weight_of(nodes, weights) == dag.new_machines(weights, traffic.flows)
 
   Traffic { flows, sides } = traffic
   starts = sides.map(side => side == :before)
