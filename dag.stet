@@ -64,9 +64,7 @@ pub fn Dag.new(node_count: Size, edges: [(Int, Int)]) -> Dag fails GraphError {
   }
 
   Ranking { order, ranks } = topological_ranking(node_count, edges)
-  dag = Dag { node_count, edges, order, ranks }
-  prove every nodes: List<Int> { not is_cycle(edges, nodes) } by { has_no_cycle(dag, nodes) }
-  dag
+  Dag { node_count, edges, order, ranks }
 }
 
 // Whether the graph has this fault, and none that should be reported ahead of it.

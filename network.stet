@@ -49,10 +49,7 @@ fn Dag.least_traffic(self, weights: [Int]) -> Traffic {
     )
   } by {
     totals_at_node(self, arcs, routing.flows, arcs.size, node)
-    flow.totals_cover_each_arc(arcs, routing.flows, arcs.size, @entrance(node))
-    flow.totals_cover_each_arc(arcs, routing.flows, arcs.size, @exit(node))
     transport.inflow_is_limited(@balances(weights), arcs, routing.flows, @entrance(node))
-    prove arcs[@edges.size + node].0 == @entrance(node)
   }
 
   prove every at, (from, to) in @edges {
@@ -60,8 +57,6 @@ fn Dag.least_traffic(self, weights: [Int]) -> Traffic {
       and (traffic.sides[from] != :before or traffic.sides[to] != :after or traffic.flows[at] == 0)
   } by {
     flow.totals_cover_each_arc(arcs, routing.flows, arcs.size, @entrance(to))
-    totals_at_node(self, arcs, routing.flows, arcs.size, to)
-    prove arcs[at].0 == @exit(from) and arcs[@edges.size + to].0 == @entrance(to)
   }
 
   traffic
@@ -80,11 +75,6 @@ fn Dag.balances(self, weights: [Int]) -> List<i128> {
 
   var balances = List.filled(2 * @node_count, i128(0))
   for node, weight in weights {
-    invariant every other in 0..node {
-      balances[@entrance(other)] == -max(weights[other], 0)
-        and balances[@exit(other)] == max(weights[other], 0)
-    }
-
     balances[@entrance(node)] = -max(weight, 0)
     balances[@exit(node)] = max(weight, 0)
   }

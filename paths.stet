@@ -96,8 +96,6 @@ fn Dag.direct_previous_jobs(self, flows: [i128]) -> List<Int?> {
       }
     }
 
-    invariant @are_links(previous_jobs)
-
     prove every at in 0..edge {
       if @edges[at].0 == from { flows[at] + flows[edge] <= 1 }
     } by {

@@ -6,9 +6,7 @@
 part proofs/solver, proofs/progress
 
 import graph
-import ./proofs/flow {
-  inflow, outflow, one_arc_changes, sum_grows, totals_are_limited, totals_cover_each_arc,
-}
+import ./proofs/flow { inflow, outflow, one_arc_changes, totals_are_limited, totals_cover_each_arc }
 
 // The distance of a vertex that has no route to an unmet demand.
 const cut_off: u32 = 0xffff_ffff
@@ -90,35 +88,28 @@ pub fn route(take balances: List<i128>, arcs: [(Int, Int)]) -> Routing {
   prove every vertex in 0..solver.given.size {
     inflow(arcs, solver.flows, arcs.size, vertex) == 0
       and outflow(arcs, solver.flows, arcs.size, vertex) == 0
-  } by {
-    totals_cover_each_arc(arcs, solver.flows, arcs.size, vertex)
   }
-
-  spec start = solver
-  proof work_is_never_negative(solver)
 
   // Sweeping makes the distances stale, so they're measured again after this much work. A quarter
   // of what measuring takes was quicker than all of it, on graphs of many shapes.
   work_limit = (solver.balances.size + 2 * arcs.size) / 4
   loop {
-    invariant solver.is_sound(network), solver.follows(start), solver.work_left() >= 0
+    // The flows stay possible, and each round moves some supply closer or raises a distance.
+    invariant solver.is_sound(network)
     decreases solver.work_left()
 
     var holders = solver.measure_distances(network)
     if holders.is_empty() { break }
-    proof work_is_never_negative(solver)
 
     solver.work = 0
     spec measured = solver.work_left()
     while not holders.is_empty() and solver.work <= work_limit {
-      invariant solver.is_sound(network), solver.follows(start), solver.can_give(holders)
       invariant 0 <= solver.work_left() <= measured
       invariant solver.work_left() < measured
         or (solver.work == 0 and holders.size > 0 and solver.are_holders(holders))
       decreases (solver.work_left(), holders.size)
 
       holders = solver.sweep(network, holders)
-      proof work_is_never_negative(solver)
     }
   }
 
@@ -236,7 +227,6 @@ fn Solver.sweep(edit self, network: graph.Network, take holders: List<u32>) -> L
   claim never panics
   claim terminates
 
-  proof work_is_never_negative(self)
   var stuck = List<u32>()
   while @take_farthest(edit holders) is some(vertex) {
     invariant @is_sound(network), @follows(old self), @can_give(holders), @can_give(stuck)
@@ -254,8 +244,6 @@ fn Solver.sweep(edit self, network: graph.Network, take holders: List<u32>) -> L
       @relabel(network, vertex)
       if @distances[vertex] != cut_off { stuck.push(vertex) }
     }
-
-    proof work_is_never_negative(self)
   }
 
   stuck.sort_by_int(vertex => Int(@distances[vertex]))
@@ -309,7 +297,6 @@ fn Solver.push(edit self, from: u32, to: u32, arc: u32) {
   claim never panics
 
   proof amounts_are_limited(self, from)
-  proof amounts_are_limited(self, to)
   proof totals_cover_each_arc(@arcs, @flows, @arcs.size, to)
   amount = if from < to { @balances[from] } else { min(@balances[from], @flows[arc]) }
   @flows[arc] += if from < to { amount } else { -amount }

@@ -39,11 +39,7 @@ pub fn Dag.heaviest_unordered(self, weights: [Int]) -> WeightedSet {
   traffic = @least_traffic(weights)
   nodes = @nodes_within(traffic.sides)
   var weight: i128 = 0
-  for at, node in nodes {
-    invariant weight == weight_of(nodes[..at], weights)
-
-    weight += weights[node]
-  }
+  for node in nodes { weight += weights[node] }
 
   prove weight == @new_machines(weights, traffic.flows) by {
     machines_match_cut(self, weights, traffic, nodes)

@@ -94,21 +94,6 @@ pub proof fn totals_are_limited(arcs: [(Int, Int)], flows: [i128], vertex: Int) 
   prove every each in 0..=vertex { crossing(arcs, flows, arcs.size, each) <= each * (1 << 63) } by {
     crossing_steps(arcs, flows, arcs.size, each - 1)
   }
-
-  crossing_steps(arcs, flows, arcs.size, vertex)
-}
-
-// If no term shrinks, a sum grows by at least as much as any one term does.
-pub proof fn sum_grows(
-  items: [Int],
-  at: Int,
-  growth: Int,
-  before: fn(Int) -> Int,
-  after: fn(Int) -> Int,
-) {
-  require 0 <= at < items.size, before(items[at]) + growth <= after(items[at])
-  require every item in items { before(item) <= after(item) }
-  claim items.sum(before) + growth <= items.sum(after)
 }
 
 // If the arcs with flow that start at some vertices are those that end at some others, as much
@@ -181,7 +166,6 @@ pub proof fn outflow_covers_two_arcs(
   decreases count
   claim flows[one] + flows[other] <= outflow(arcs, flows, count, arcs[one].0)
 
-  totals_cover_each_arc(arcs, flows, count - 1, arcs[one].0)
   if other < count - 1 { outflow_covers_two_arcs(arcs, flows, count - 1, one, other) }
 }
 

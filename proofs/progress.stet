@@ -79,12 +79,6 @@ spec fn Solver.is_breadth_first(self, found: [u32], done: Int) -> Bool {
   }
 }
 
-proof fn work_is_never_negative(solver: Solver) {
-  claim solver.work_left() >= 0
-
-  prove every vertex in 0..solver.balances.size { solver.work_of(vertex) >= 0 }
-}
-
 proof fn pushing_is_progress(before: Solver, after: Solver, from: Int, to: Int, amount: Int) {
   require before.distances.size == before.balances.size, after.balances.size == before.balances.size
   require after.distances == before.distances, amount >= 0
@@ -147,13 +141,5 @@ proof fn rising_is_progress(before: Solver, after: Solver) {
 
   prove every at, distance in before.distances {
     if distance < after.distances[at] { after.work_left() < before.work_left() }
-  } by {
-    sum_grows(
-      range_list(0, before.balances.size),
-      at,
-      1,
-      vertex => after.work_of(vertex),
-      vertex => before.work_of(vertex),
-    )
   }
 }

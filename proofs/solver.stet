@@ -62,7 +62,6 @@ proof fn amounts_are_limited(solver: Solver, vertex: Int) {
   }
 
   inflow_is_limited(solver.given, solver.arcs, solver.flows, vertex)
-  totals_cover_each_arc(solver.arcs, solver.flows, solver.arcs.size, vertex)
 }
 
 pub proof fn inflow_is_limited(balances: [i128], arcs: [(Int, Int)], flows: [i128], vertex: Int) {
@@ -70,12 +69,6 @@ pub proof fn inflow_is_limited(balances: [i128], arcs: [(Int, Int)], flows: [i12
     is_feasible(balances, arcs, flows),
     0 <= vertex < balances.size
   claim inflow(arcs, flows, arcs.size, vertex) <= max_amount - (1 << 63)
-
-  prove every each in 0..=vertex {
-    outflow(arcs, flows, arcs.size, each) <= inflow(arcs, flows, arcs.size, each) + (1 << 63)
-  } by {
-    totals_cover_each_arc(arcs, flows, arcs.size, each)
-  }
 
   totals_are_limited(arcs, flows, vertex)
 }

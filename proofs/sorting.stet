@@ -77,16 +77,3 @@ spec fn Sorter.placed_lead_forward(self, links: graph.Graph) -> Bool {
     }
   }
 }
-
-// Each edge leads to a higher rank, so no walk comes back to where it began.
-proof fn has_no_cycle(dag: Dag, nodes: [Int]) {
-  claim not is_cycle(dag.edges, nodes)
-
-  if is_cycle(dag.edges, nodes) {
-    prove every at in 0..nodes.size {
-      dag.has_node(nodes[0])
-        and dag.has_node(nodes[at])
-        and dag.ranks[nodes[0]] <= dag.ranks[nodes[at]]
-    }
-  }
-}

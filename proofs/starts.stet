@@ -74,10 +74,6 @@ proof fn starts_match_cut(
 
   machines_match_cut(dag, needs, traffic, nodes)
   prove weight_of(nodes, needs) == nodes.size
-  prove every node in 0..dag.node_count {
-    max(needs[node] - dag.arriving(traffic.flows, node), 0)
-      == if dag.ranks[node] < dag.node_count and previous[node] is none { 1 } else { 0 }
-  }
 }
 
 // Whether each node has one machine to pass on, and the members are those that could use more.

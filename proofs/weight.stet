@@ -54,7 +54,7 @@ proof fn every_move_is_charged(dag: Dag, flows: [i128], nodes: [Int], count: Int
     (from, to) = dag.edges[count - 1]
     ends_after = nodes.has(from) or is_after(dag, nodes, from)
     prove if ends_after { is_after(dag, nodes, to) and not nodes.has(to) }
-    flow.sum_grows(
+    sum_grows(
       range_list(0, dag.node_count),
       if ends_after { to } else { from },
       flows[count - 1],
@@ -85,4 +85,17 @@ proof fn weight_by_node(nodes: [Int], weights: [Int]) {
       node => share(nodes, weights, node),
     )
   }
+}
+
+// If no term shrinks, a sum grows by at least as much as any one term does.
+proof fn sum_grows(
+  items: [Int],
+  at: Int,
+  growth: Int,
+  before: fn(Int) -> Int,
+  after: fn(Int) -> Int,
+) {
+  require 0 <= at < items.size, before(items[at]) + growth <= after(items[at])
+  require every item in items { before(item) <= after(item) }
+  claim items.sum(before) + growth <= items.sum(after)
 }
