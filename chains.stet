@@ -5,7 +5,7 @@ pub module
 
 part dag, sorting, network, unordered, cover, paths
 part proofs/sorting, proofs/reach, proofs/weight, proofs/counting
-part proofs/traffic, proofs/starts
+part proofs/traffic, proofs/machines, proofs/starts
 
 import graph
 import ./proofs/flow { inflow, outflow }

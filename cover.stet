@@ -82,96 +82,46 @@ fn Dag.previous_jobs(self, flows: [i128]) -> List<Int?> {
   }
 
   claim @are_links(result) and @starts_where_none_arrive(flows, result)
-  claim never panics
   claim every node, previous in result {
     if previous is some(job) { @reaches(job, node) }
   }
+
+  claim never panics
 
   departures = @edges_with_flow(flows)
   var previous_jobs = List<Int?>.filled(@node_count, none)
 
   // The machines that have arrived at each node. A machine is known by the last node that it ran.
   var waiting = List.filled(@node_count, List<Int>())
-
-  // The flow along the edges that have been followed so far.
-  spec var sent = flows.map(_ => i128(0))
-  prove every to in 0..@node_count { @arriving(sent, to) == 0 } by {
-    flow.totals_cover_each_arc(@edges, sent, @edges.size, to)
-  }
-
+  proof nothing_is_sent_at_first(self, flows)
   for rank, node in @order {
-    invariant @tracks_machines(waiting, [], previous_jobs, rank), sent.size == flows.size
-    invariant every edge, (from, _) in @edges {
-      sent[edge] == if @ranks[from] < rank { flows[edge] } else { 0 }
+    invariant @came_along_edges(waiting), @tracks_machines(waiting, [], previous_jobs, rank)
+    invariant @are_waiting(waiting, @sent(flows, rank, []), rank)
+    invariant every done in @order[..rank] {
+      (previous_jobs[done] is none) == (@arriving(flows, done) == 0)
     }
 
-    invariant every to, jobs in waiting {
-      if @ranks[to] < rank {
-        (previous_jobs[to] is none) == (@arriving(flows, to) == 0)
-      } else {
-        jobs.size == @arriving(sent, to)
-      }
-    }
-
-    // A machine only moves along edges, so its last job reaches wherever it is.
-    invariant every to, jobs in waiting {
-      every job in jobs { @reaches(job, to) }
-    }
-
-    invariant every jobs in waiting {
-      every job in jobs { @has_node(job) }
-    }
-
-    proof flow.totals_of_part(@edges, sent, flows, @edges.size, node)
-    proof flow.totals_cover_each_arc(@edges, sent, @edges.size, node)
+    proof node_has_its_machines(self, flows, rank)
     var machines = replace(edit waiting[node], [])
     prove @tracks_machines(waiting, machines, previous_jobs, rank)
-    prove if machines.last() is some(job) {
-      @has_node(job) and machines.count_of(job) > 0 and @ranks[job] < rank
-    }
-
-    prove every job in 0..@node_count { appearances(waiting, job) >= 0 }
+    proof last_job_is_free(self, waiting, machines, previous_jobs, rank)
     previous_jobs[node] = machines.pop()
     machines.push(node)
     for at, edge in departures[node] {
-      invariant @tracks_machines(waiting, machines, previous_jobs, rank + 1),
-        sent.size == flows.size
-      invariant every other, (from, _) in @edges {
-        sent[other]
-          == if @ranks[from] < rank or departures[node][..at].has(other) { flows[other] } else { 0 }
-      }
+      spec sent = @sent(flows, rank, departures[node][..at])
 
-      invariant every to, jobs in waiting {
-        if @ranks[to] > rank { jobs.size == @arriving(sent, to) }
-      }
-
+      invariant @came_along_edges(waiting),
+        @tracks_machines(waiting, machines, previous_jobs, rank + 1)
+      invariant every job in machines { @has_node(job) and (job == node or @reaches(job, node)) }
+      invariant @are_waiting(waiting, sent, rank + 1)
       invariant machines.size + @leaving(sent, node) == max(@arriving(flows, node), 1)
-      invariant every to, jobs in waiting {
-        every job in jobs { @reaches(job, to) }
-      }
 
-      invariant every job in machines { job == node or @reaches(job, node) }
-      invariant every jobs in waiting {
-        every job in jobs { @has_node(job) }
-      }
-
-      invariant every job in machines { @has_node(job) }
-
+      proof edge_is_followed(self, flows, rank, departures[node], at)
       to = @edges[edge].1
-      spec earlier = sent
-      spec sent = sent.with_item_at(edge, flows[edge])
-      proof flow.totals_of_part(@edges, sent, flows, @edges.size, node)
-      prove every other in 0..@node_count {
-        @arriving(sent, other)
-            == @arriving(earlier, other) + (if other == to { flows[edge] } else { 0 })
-          and @leaving(sent, other)
-            == @leaving(earlier, other) + (if other == node { flows[edge] } else { 0 })
-      } by {
-        flow.one_arc_changes(@edges, earlier, sent, edge, @edges.size, other)
-      }
-
       merge(edit waiting[to], detach(edit machines, Int(flows[edge])))
     }
+
+    prove @sent(flows, rank, departures[node]) == @sent(flows, rank + 1, [])
   }
 
   previous_jobs
@@ -186,10 +136,11 @@ fn Dag.edges_with_flow(self, flows: [i128]) -> List<List<Int>> {
     if flows[edge] > 0 { result[from].has(edge) }
   }
 
-  claim never panics
   claim every node, edges in result {
     every edge in edges { 0 <= edge < @edges.size and @edges[edge].0 == node }
   }
+
+  claim never panics
 
   var by_node = List.filled(@node_count, List<Int>())
   for edge, (from, _) in @edges {
@@ -255,7 +206,6 @@ fn Dag.link_up(self, previous: [Int?]) -> List<List<Int>> {
     }
 
     invariant sequences.all_distinct(sequence => sequence[0])
-
     invariant sequences.size == @start_count(previous, rank)
 
     // A node stays at the end of its sequence until the one that follows it is added.

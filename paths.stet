@@ -59,6 +59,8 @@ pub fn Dag.fewest_paths(self) -> PathCover {
   needs = List.filled(@node_count, 1)
   routing = transport.route(@balances(needs), @edge_arcs())
   is_member = List.filled_by(@node_count, node => routing.leads_to_demand[@entrance(node)])
+
+  // The nodes that have sent their one machine to a member, and could have sent more.
   spec is_used_up =
     range_list(0, @node_count).map(node => routing.leads_to_demand[2 * @ranks[node] + 1])
   proof routing_is_matching(self, @balances(needs), @edge_arcs(), routing, is_member, is_used_up)
@@ -80,10 +82,11 @@ fn Dag.direct_previous_jobs(self, flows: [i128]) -> List<Int?> {
   proved require flows.size == @edges.size, every flow in flows { flow >= 0 }
   proved require every node in 0..@node_count { @leaving(flows, node) <= 1 }
   claim @are_links(result) and @starts_where_none_arrive(flows, result)
-  claim never panics
   claim every node, previous in result {
     if previous is some(job) { @has_edge(job, node) }
   }
+
+  claim never panics
 
   var previous_jobs = List<Int?>.filled(@node_count, none)
   for edge, (from, to) in @edges {

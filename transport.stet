@@ -16,7 +16,7 @@ const cut_off: u32 = 0xffff_ffff
 // any vertex that it can get to.
 pub data Routing { flows: List<i128>, leads_to_demand: List<Bool> }
 
-// Whether the graph package can hold the network, each balance fits in 64 bits, and each arc leads
+// Whether the graph package can hold the network, no balance is beyond 2^63, and each arc leads
 // to a vertex with a higher number.
 pub spec fn is_solvable(balances: [i128], arcs: [(Int, Int)]) -> Bool {
   balances.size <= 1 << 30

@@ -18,26 +18,6 @@ spec fn Dag.starts_where_none_arrive(self, flows: [i128], previous: [Int?]) -> B
     and every node, link in previous { (link is none) == (@arriving(flows, node) == 0) }
 }
 
-// Whether each job is the last of at most one machine, once it's been run and until it's followed.
-// The first `count` nodes in topological order have been run.
-spec fn Dag.tracks_machines(
-  self,
-  waiting: [List<Int>],
-  here: [Int],
-  previous: [Int?],
-  count: Int,
-) -> Bool {
-  @are_links(previous)
-    and (every job in 0..@node_count {
-      appearances(waiting, job) + here.count_of(job) <= if @ranks[job] < count { 1 } else { 0 }
-    })
-    and every node, link in previous {
-      if link is some(job) {
-        @ranks[node] < count and appearances(waiting, job) + here.count_of(job) == 0
-      }
-    }
-}
-
 // How many nodes have no previous one, among the first `count` in topological order.
 spec fn Dag.start_count(self, previous: [Int?], count: Int) -> Int {
   require previous.size == @node_count
@@ -76,7 +56,8 @@ proof fn starts_match_cut(
   prove weight_of(nodes, needs) == nodes.size
 }
 
-// Whether each node has one machine to pass on, and the members are those that could use more.
+// Whether each node passes on at most one machine, and the members, among which are all the nodes
+// that get none, can't be sent any more.
 spec fn Dag.is_best_matching(self, flows: [i128], is_member: [Bool], is_used_up: [Bool]) -> Bool {
   flows.size == @edges.size
     and is_member.size == @node_count
