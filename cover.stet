@@ -148,10 +148,6 @@ fn Dag.edges_with_flow(self, flows: [i128]) -> List<List<Int>> {
       is_ascending(edges) and every earlier in edges { earlier < edge }
     }
 
-    invariant every earlier in 0..edge {
-      if flows[earlier] > 0 { by_node[@edges[earlier].0].has(earlier) }
-    }
-
     if flows[edge] > 0 { by_node[from].push(edge) }
   }
 

@@ -53,9 +53,7 @@ spec fn Dag.are_waiting(self, waiting: [List<Int>], sent: [i128], count: Int) ->
 
 proof fn nothing_is_sent_at_first(dag: Dag, flows: [i128]) {
   require flows.size == dag.edges.size
-  claim every to in 0..dag.node_count { dag.arriving(dag.sent(flows, 0, []), to) == 0 } by {
-    flow.totals_cover_each_arc(dag.edges, dag.sent(flows, 0, []), dag.edges.size, to)
-  }
+  claim every to in 0..dag.node_count { dag.arriving(dag.sent(flows, 0, []), to) == 0 }
 }
 
 // When a node's turn comes, all of its machines have arrived, and none has left.
@@ -67,9 +65,6 @@ proof fn node_has_its_machines(dag: Dag, flows: [i128], rank: Int) {
   spec node = dag.order[rank]
   spec sent = dag.sent(flows, rank, [])
   claim dag.arriving(sent, node) == dag.arriving(flows, node) and dag.leaving(sent, node) == 0
-
-  flow.totals_of_part(dag.edges, sent, flows, dag.edges.size, node)
-  flow.totals_cover_each_arc(dag.edges, sent, dag.edges.size, node)
 }
 
 // No node follows the last job of a machine that's here.

@@ -138,8 +138,4 @@ proof fn rising_is_progress(before: Solver, after: Solver) {
   } by {
     amounts_are_limited(before, vertex)
   }
-
-  prove every at, distance in before.distances {
-    if distance < after.distances[at] { after.work_left() < before.work_left() }
-  }
 }
