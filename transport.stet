@@ -127,8 +127,8 @@ type Solver {
   next_arcs: List<Size>,
   // The vertices that became holders during this sweep, farthest first.
   arrivals: Deque<u32> = Deque(),
-  // How many arcs have been looked at since the distances were measured. It's only compared with a
-  // small limit, so it can stop at the largest Int.
+  // How many arcs have been looked at since the distances were measured. It only decides when
+  // they're measured again, so it may wrap, though that would take centuries.
   work: Int = 0,
   // The balances and arcs that route was given.
   given: ProofOnly<List<i128>>,
@@ -270,7 +270,7 @@ fn Solver.discharge(edit self, network: graph.Network, vertex: u32) {
     invariant @is_sound(network), @follows(old self), @has_pushed_or_kept(old self)
     invariant @is_blocked(network, vertex, at)
 
-    @work = @work.saturating_add(1)
+    @work = @work +% 1
     is_closer = @distances[neighbors[at]] < @distances[vertex]
     if is_closer and @is_open(vertex, neighbors[at], arcs[at]) {
       @push(vertex, neighbors[at], arcs[at])
@@ -345,6 +345,6 @@ fn Solver.relabel(edit self, network: graph.Network, vertex: u32) {
   // No route has as many steps as there are vertices.
   @distances[vertex] = if closest < @distances.size - 1 { closest + 1 } else { cut_off }
   @next_arcs[vertex] = 0
-  @work = @work.saturating_add(neighbors.size)
+  @work = @work +% neighbors.size
   proof rising_is_progress(old self, self)
 }
