@@ -23,5 +23,6 @@
 ## Other rules
 - An edge from a node to itself is a cycle of one node.
 - A graph with several faults is refused for the first of these: its size, its first edge to a missing
-  node, a cycle. The cycle that's reported needn't be the shortest.
+  node, a cycle. If both ends of that edge are missing, its start is the one that's named. The cycle
+  that's reported has no node twice, but needn't be the shortest.
 - A graph may have no nodes, and then every answer is empty.

@@ -53,10 +53,15 @@ whose weights fall steadily and then rise. That takes 5 seconds for 100,000 node
 in 8 minutes for a million.
 
 ## What's proved
-`Dag.new` always ends, and never panics. It accepts a graph just when that has no fault, and otherwise
-reports a real one: the size, or else the first edge to a missing node, or else a cycle.
+These hold for every input.
 
-These hold for every answer that's returned:
+**Every call ends, and none panics,** provided that `heaviest_unordered` gets one weight for each node.
+
+`Dag.new` accepts a graph just when it has no fault, and then the Dag has just the nodes and edges that
+it was given. A refusal names a real fault: the graph's size, or else its first edge to a missing node,
+or else a cycle.
+
+For the three searches:
 - Every node is in exactly one chain, no chain is empty, and each member reaches the next. The same
   goes for the paths, where each member has an edge to the next.
 - No member of the unordered set reaches another, and the set has as many nodes as there are chains.
@@ -66,13 +71,23 @@ These hold for every answer that's returned:
 - No member of the heaviest set reaches another, its weight is the sum of theirs, and no unordered
   set weighs more. Every member's weight is positive.
 - Sets are in ascending order, and chains and paths are in order of their first nodes.
-- A Dag has just the nodes and edges that it was given, and no cycle.
 
-The flow solver isn't proved. What it proposes is **checked on every call**,
-and the proofs show that whatever passes those checks is right. So a bug in it would be a panic or
-a call that never ends, and not a wrong answer.
+Each search also checks the flow solver's answer at run time, and the proof that the answer is right
+goes by way of those checks. It's proved too that they never fail.
+
+## Where the proofs stop
+- They don't say how long a call takes, or how much memory it needs. A call that runs out of memory
+  gets no answer, and one that's proved to end may still be very slow (see Speed).
+- They take the claims of Stet's standard library and its graph package as given. Those are proved
+  separately, apart from a few that are only assumed, such as that a sort only asks for the keys of
+  the items that it was given.
 
 ## What's only tested
-- That every call ends and passes its checks. The answers are compared with exhaustive searches on all
-  graphs of up to five nodes (four with weights) and on random ones, and with known answers on graphs of
-  up to a million nodes.
+- **Speed.** The scripts in test/ run graphs of up to a million nodes, with their nodes and edges in
+  regular and in random orders, and with equal and unequal weights. They would catch quadratic time on
+  those shapes, but not a slowdown of a few times. Memory, and the times under Speed, were measured by
+  hand. No search has been run on a graph that's near the limit of 2^29.
+- **That the claims mean what the spec does.** The answers are compared with exhaustive searches on all
+  graphs of up to five nodes (four with weights) and on random ones, with another solver on weighted
+  graphs of up to 120 nodes, and with known answers on the large graphs.
+- That the two limits are 2^29, and the wording of a refusal.
