@@ -84,9 +84,9 @@ goes by way of those checks. It's proved too that they never fail.
 
 ## What's only tested
 - **Speed.** The scripts in test/ run graphs of up to a million nodes, with their nodes and edges in
-  regular and in random orders, and with equal and unequal weights. They would catch quadratic time on
-  those shapes, but not a slowdown of a few times. Memory, and the times under Speed, were measured by
-  hand. No search has been run on a graph that's near the limit of 2^29.
+  regular and in random orders, and with equal and unequal weights. They're there to catch a change to
+  quadratic time, and wouldn't notice a slowdown of a few times. Memory, and the times under Speed, were
+  measured by hand. No search has been run on a graph that's near the limit of 2^29.
 - **That the claims mean what the spec does.** The answers are compared with exhaustive searches on all
   graphs of up to five nodes (four with weights) and on random ones, with another solver on weighted
   graphs of up to 120 nodes, and with known answers on the large graphs.
