@@ -30,6 +30,16 @@ pub fn grid(rows: Size, columns: Size) -> Shape {
   Shape { node_count: rows * columns, edges }
 }
 
+// A row of nodes, with an edge between each and the next. The pattern says which edges lead
+// forward, and repeats.
+pub fn zigzag(size: Size, pattern: [Bool]) -> Shape {
+  edges = List.filled_by(size - 1, node => {
+    if pattern[node % pattern.size] { (node, node + 1) } else { (node + 1, node) }
+  })
+
+  Shape { node_count: size, edges }
+}
+
 // Each node has edges to some random ones among the next `span`.
 pub fn band(size: Size, span: Size, degree: Size) -> Shape {
   var rng = random.new(1), edges = List<(Int, Int)>()

@@ -1,5 +1,5 @@
-// Runs heaviest_unordered on large, scrambled graphs with unequal weights. Their shapes allow the
-// answer to be worked out in a simpler way, with no flows.
+// Runs heaviest_unordered on large graphs with unequal weights. Their shapes allow the answer to
+// be worked out in a simpler way, with no flows.
 
 import chains { Dag }
 import random
@@ -11,16 +11,24 @@ data Case { shape: Shape, weights: List<Int>, expected: i128 }
 // Each case takes a few seconds at most. In quadratic time, a deep one takes many minutes.
 const time_limit = 60s
 
+// Checks a case with its nodes and edges in a random order.
 fn check(name: Str, case: Case) {
   labels = case.shape.random_labels()
-  dag = Dag.new(case.shape.node_count, case.shape.scrambled(labels).edges)
-  var weights = List.filled(dag.node_count, 0)
+  var weights = List.filled(labels.size, 0)
   for node, label in labels { weights[label] = case.weights[node] }
+  check_as_given(name, Case {
+    shape: case.shape.scrambled(labels),
+    weights,
+    expected: case.expected,
+  })
+}
 
+fn check_as_given(name: Str, case: Case) {
+  dag = Dag.new(case.shape.node_count, case.shape.edges)
   limits = tasks.Limits { cpu: :total(time_limit) }
   found = tasks.isolated(
     limits: limits,
-    () => dag.heaviest_unordered(weights).weight,
+    () => dag.heaviest_unordered(case.weights).weight,
   ) catch tasks.StopReport(report) {
     panic("{name}: {report}")
   }
@@ -42,6 +50,21 @@ fn grid(rows: Size, columns: Size, weights: [Int]) -> Case {
   }
 
   Case { shape: shapes.grid(rows, columns), weights, expected: heaviest[0] }
+}
+
+// An unordered set in a zigzag has at most one node from each run of edges in the same direction.
+fn zigzag(pattern: [Bool], weights: [Int]) -> Case {
+  // The heaviest set so far that has no node in the current run, and the heaviest that may have
+  // one.
+  var free: i128 = 0, taken: i128 = 0
+  for node, weight in weights {
+    with_node = free + weight
+    is_turn = node > 0 and pattern[(node - 1) % pattern.size] != pattern[node % pattern.size]
+    if is_turn { free = taken }
+    taken = max(taken, with_node)
+  }
+
+  Case { shape: shapes.zigzag(weights.size, pattern), weights, expected: taken }
 }
 
 // Some nodes of which the first reaches all the others, and all the others reach the last.
@@ -77,6 +100,8 @@ fn single(node: Int, weights: [Int]) -> Block {
 // The lightest nodes are in the middle, which sends machines a long way.
 fn valley(size: Size) -> List<Int> { List.filled_by(size, node => (node - size / 2).abs()) }
 
+fn hill(size: Size) -> List<Int> { valley(size).map(depth => size - depth) }
+
 // A quarter of these are negative, and a few of the others add up to more than an Int can hold.
 fn huge(edit rng: random.Rng, size: Size) -> List<Int> {
   List.filled_by(size, _ => rng.below(Int.max_value()) * if rng.below(4) == 0 { -1 } else { 1 })
@@ -94,6 +119,9 @@ fn main() {
   check("series-parallel, valley", series_parallel(edit rng, valley(500_000)))
   weights = huge(edit rng, 500_000)
   check("series-parallel, huge", series_parallel(edit rng, weights))
+
+  // The spare machines from one slope have a long row of small demands to meet on the other.
+  check_as_given("zigzag, hill", zigzag([true, false], hill(300_000)))
 
   // The slowest shape that's known, at a size that it can manage.
   check("narrow grid, valley", grid(10, 5_000, valley(50_000)))
