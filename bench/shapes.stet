@@ -11,6 +11,18 @@ pub fn Shape.scrambled(self, labels: [Int]) -> Shape {
   Shape { node_count: @node_count, edges }
 }
 
+// The same graph with its edges as they are, reversed or shuffled.
+pub fn Shape.reordered(self, edit rng: random.Rng) -> Shape {
+  var edges = copy @edges
+  match rng.below(3) {
+    0 => {}
+    1 => edges.reverse()
+    else => rng.shuffle(edit edges)
+  }
+
+  Shape { node_count: @node_count, edges }
+}
+
 // The nodes' numbers, in a random order.
 pub fn Shape.random_labels(self) -> List<Int> {
   var rng = random.new(6), labels = List.filled_by(@node_count, node => node)

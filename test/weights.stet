@@ -102,6 +102,23 @@ fn valley(size: Size) -> List<Int> { List.filled_by(size, node => (node - size /
 
 fn hill(size: Size) -> List<Int> { valley(size).map(depth => size - depth) }
 
+// A few slopes, from each random height to the next.
+fn slopes(edit rng: random.Rng, size: Size) -> List<Int> {
+  heights = List.filled_by(rng.between(3, 6), _ => rng.below(size))
+  length = size.ceil_div(heights.size - 1)
+  List.filled_by(size, node => {
+    (start, end) = (heights[node / length], heights[node / length + 1])
+    start + (end - start) * (node % length) / length
+  })
+}
+
+fn random_zigzag(edit rng: random.Rng, size: Size) -> Case {
+  var pattern = List.filled_by(rng.below(3), _ => rng.below(2) == 0) + [true, false]
+  rng.shuffle(edit pattern)
+  case = zigzag(pattern, slopes(edit rng, size))
+  Case { ..case, shape: case.shape.reordered(edit rng) }
+}
+
 // A quarter of these are negative, and a few of the others add up to more than an Int can hold.
 fn huge(edit rng: random.Rng, size: Size) -> List<Int> {
   List.filled_by(size, _ => rng.below(Int.max_value()) * if rng.below(4) == 0 { -1 } else { 1 })
@@ -122,6 +139,9 @@ fn main() {
 
   // The spare machines from one slope have a long row of small demands to meet on the other.
   check_as_given("zigzag, hill", zigzag([true, false], hill(300_000)))
+  for draw in 0..30 {
+    check_as_given("random zigzag {draw}", random_zigzag(edit rng, 300_000))
+  }
 
   // The slowest shape that's known, at a size that it can manage.
   check("narrow grid, valley", grid(10, 5_000, valley(50_000)))
