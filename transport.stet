@@ -3,13 +3,16 @@
 //
 // graph.Network.max_flow isn't used, since its capacities have only 32 bits.
 
-part proofs/solver, proofs/progress
+part spreading, proofs/solver, proofs/progress
 
 import graph
 import ./proofs/flow { inflow, outflow, one_arc_changes, totals_are_limited, totals_cover_each_arc }
 
 // The distance of a vertex that has no route to an unmet demand.
 const cut_off: u32 = 0xffff_ffff
+
+// How many rounds of sweeps to try before each spread. An easy problem is solved in fewer.
+const many_rounds = 16
 
 // The amount on each arc, and whether more supply at each vertex could meet more demand. The
 // vertices where it could are one side of a minimum cut. Supply that isn't needed may be left at
@@ -93,14 +96,19 @@ pub fn route(take balances: List<i128>, arcs: [(Int, Int)]) -> Routing {
   // Sweeping makes the distances stale, so they're measured again after this much work. A quarter
   // of what measuring takes was quicker than all of it, on graphs of many shapes.
   work_limit = (solver.balances.size + 2 * arcs.size) / 4
+
+  // Spreading starts the distances over, so only a limit on it shows that this loop ends. By that
+  // limit, the time would be quadratic anyway.
+  var round = 0, spreads_left = solver.balances.size
   loop {
     // The flows stay possible, and each round moves some supply closer or raises a distance.
     invariant solver.is_sound(network)
-    decreases solver.work_left()
+    decreases (spreads_left, solver.work_left())
 
     var holders = solver.measure_distances(network)
     if holders.is_empty() { break }
 
+    round = round +% 1
     solver.work = 0
     spec measured = solver.work_left()
     while not holders.is_empty() and solver.work <= work_limit {
@@ -110,6 +118,11 @@ pub fn route(take balances: List<i128>, arcs: [(Int, Int)]) -> Routing {
       decreases (solver.work_left(), holders.size)
 
       holders = solver.sweep(network, holders)
+    }
+
+    if round % many_rounds == 0 and spreads_left > 0 {
+      solver.spread(network, holders)
+      spreads_left -= 1
     }
   }
 
@@ -297,14 +310,36 @@ fn Solver.push(edit self, from: u32, to: u32, arc: u32) {
   claim never panics
 
   proof amounts_are_limited(self, from)
-  proof totals_cover_each_arc(@arcs, @flows, @arcs.size, to)
+  proof amounts_are_limited(self, to)
   amount = if from < to { @balances[from] } else { min(@balances[from], @flows[arc]) }
-  @flows[arc] += if from < to { amount } else { -amount }
-  @balances[from] -= amount
-  if @balances[to] <= 0 < @balances[to] + amount { @arrivals.push_back(to) }
-  @balances[to] += amount
+  had_supply = @balances[to] > 0
+  @send(from, to, arc, amount)
+  if not had_supply and @balances[to] > 0 { @arrivals.push_back(to) }
 
   proof pushing_is_progress(old self, self, from, to, amount)
+}
+
+// Moves some of a vertex's supply along an arc, or back against it.
+fn Solver.send(edit self, from: u32, to: u32, arc: u32, amount: i128) {
+  proved require @adds_up(), @balances.size == @given.size, is_solvable(@given, @arcs)
+  proved require from < @balances.size, to < @balances.size, from != to, joins(@arcs, arc, from, to)
+  proved require 0 <= amount <= @balances[from], from < to or amount <= @flows[arc]
+  claim @adds_up() and @follows(old self)
+  claim @flows[arc] == (old @flows)[arc] + if from < to { amount } else { -amount }
+  claim every other, flow in old @flows { other == arc or @flows[other] == flow }
+  claim every vertex, balance in old @balances {
+    @balances[vertex]
+      == balance + if vertex == to { amount } else if vertex == from { -amount } else { 0 }
+  }
+
+  claim never panics
+
+  proof amounts_are_limited(self, from)
+  proof totals_cover_each_arc(@arcs, @flows, @arcs.size, to)
+  @flows[arc] += if from < to { amount } else { -amount }
+  @balances[from] -= amount
+  @balances[to] += amount
+
   prove every vertex, balance in @balances {
     balance == left_at(@given, @arcs, @flows, vertex)
       and (balance >= 0 or outflow(@arcs, @flows, @arcs.size, vertex) == 0)

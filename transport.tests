@@ -27,14 +27,7 @@ fn most_that_can_be_met(balances: [Int], arcs: [(Int, Int)]) -> Int {
   network.max_flow(source, sink, capacities).total
 }
 
-test "it meets as much demand as another solver does, and its cut says why" (seed: u32) {
-  var rng = random.new(seed), arcs = List<(Int, Int)>()
-  balances = List.filled_by(rng.between(2, 40), _ => rng.between(-9, 9))
-  for _ in 0..rng.below(3 * balances.size) {
-    to = rng.between(1, balances.size - 1)
-    arcs.push((rng.below(to), to))
-  }
-
+fn check_route(balances: [Int], arcs: [(Int, Int)]) {
   Routing { flows, leads_to_demand } = route(balances.map(balance => i128(balance)), arcs)
   var left = copy balances
   for arc, (from, to) in arcs {
@@ -53,4 +46,30 @@ test "it meets as much demand as another solver does, and its cut says why" (see
   }
 
   expect met == most_that_can_be_met(balances, arcs)
+}
+
+test "it meets as much demand as another solver does, and its cut says why" (seed: u32) {
+  var rng = random.new(seed), arcs = List<(Int, Int)>()
+  balances = List.filled_by(rng.between(2, 40), _ => rng.between(-9, 9))
+  for _ in 0..rng.below(3 * balances.size) {
+    to = rng.between(1, balances.size - 1)
+    arcs.push((rng.below(to), to))
+  }
+
+  check_route(balances, arcs)
+}
+
+// Each supply lies between two demands. The first half of the row has a little to spare, and the
+// second is a little short, which takes enough rounds to need a spread.
+test "spare supply gets to the far end of a long row" {
+  size = 600
+  supplies = List.filled_by(size, at => 2 * size + min(2 * at, 2 * size - 2 * at))
+  demands = List.filled_by(size, at => -2 * size - min(2 * at - 1, 2 * size - 2 * at + 1))
+  var arcs = List<(Int, Int)>()
+  for at in 0..size {
+    arcs.push((at, size + at))
+    if at + 1 < size { arcs.push((at, size + at + 1)) }
+  }
+
+  check_route(supplies + demands, arcs)
 }

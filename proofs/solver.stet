@@ -133,3 +133,8 @@ spec fn Solver.has_found(self, found: [u32]) -> Bool {
       }
     }
 }
+
+// Whether each step goes along one of the arcs, in either direction.
+spec fn Solver.are_arcs(self, steps: [Step]) -> Bool {
+  every step in steps { joins(@arcs, step.arc, step.from, step.to) }
+}
