@@ -105,6 +105,22 @@ pub fn comb(size: Size) -> Shape {
   Shape { node_count: 2 * spine, edges }
 }
 
+// Two rails, whose edges go forward by their strides, with a rung from each node of the first to
+// the second. Sources join the first rail all along its first half, and sinks leave all along its
+// second.
+pub fn ladder(size: Size, strides: (Size, Size)) -> Shape {
+  rail = size / 3
+  var edges = List<(Int, Int)>()
+  for node in 0..rail - strides.0 { edges.push((node, node + strides.0)) }
+  for node in rail..2 * rail - strides.1 { edges.push((node, node + strides.1)) }
+  for node in 0..rail { edges.push((node, rail + node)) }
+  for node in 0..rail {
+    edges.push(if node < rail / 2 { (2 * rail + node, node) } else { (node, 2 * rail + node) })
+  }
+
+  Shape { node_count: 3 * rail, edges }
+}
+
 // Some hidden chains, with random edges between them.
 pub fn braid(size: Size, width: Size, degree: Size) -> Shape {
   var rng = random.new(3), edges = band(size, size, degree).edges

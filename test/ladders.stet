@@ -1,0 +1,29 @@
+// Runs fewest_chains on long ladders. A crowd of machines has to go a long way, and there are many
+// routes of almost the same length.
+
+import chains { Dag }
+import tasks
+import ../bench/shapes { Shape }
+
+// Each small stride divides the number of sources, which is a sixth of this.
+const size = 216_000
+
+// Each ladder takes a few seconds at most. In quadratic time, one takes over a minute.
+const time_limit = 40s
+
+// A chain from each source to a sink covers all but the second rail, which takes as many more as
+// its stride. The sinks and the last nodes of that rail are unordered, so fewer won't do.
+fn check(name: Str, ladder: Shape, second_stride: Int) {
+  dag = Dag.new(ladder.node_count, ladder.edges)
+  limits = tasks.Limits { cpu: :total(time_limit) }
+  cover = tasks.isolated(limits: limits, () => dag.fewest_chains()) catch tasks.StopReport(report) {
+    panic("{name}: {report}")
+  }
+
+  if cover.chains.size != size / 6 + second_stride { panic("{name}: wrong number of chains") }
+}
+
+fn main() {
+  ladder = shapes.ladder(size, (1, 2))
+  check("scrambled ladder", ladder.scrambled(ladder.random_labels()), 2)
+}
