@@ -2,6 +2,7 @@
 // routes of almost the same length.
 
 import chains { Dag }
+import random
 import tasks
 import ../bench/shapes { Shape }
 
@@ -26,4 +27,10 @@ fn check(name: Str, ladder: Shape, second_stride: Int) {
 fn main() {
   ladder = shapes.ladder(size, (1, 2))
   check("scrambled ladder", ladder.scrambled(ladder.random_labels()), 2)
+
+  var rng = random.new(8)
+  for draw in 0..12 {
+    strides: (Size, Size) = (rng.between(1, 4), rng.between(1, 4))
+    check("random ladder {draw}", shapes.ladder(size, strides).reordered(edit rng), strides.1)
+  }
 }
