@@ -11,7 +11,8 @@ import ./proofs/flow { inflow, outflow, one_arc_changes, totals_are_limited, tot
 // The distance of a vertex that has no route to an unmet demand.
 const cut_off: u32 = 0xffff_ffff
 
-// How many rounds of sweeps to try before each spread. An easy problem is solved in fewer.
+// How many rounds of sweeps to try before each spread, and before any are patient. An easy problem
+// is solved in fewer.
 const many_rounds = 16
 
 // The amount on each arc, and whether more supply at each vertex could meet more demand. The
@@ -109,6 +110,10 @@ pub fn route(take balances: List<i128>, arcs: [(Int, Int)]) -> Routing {
     if holders.is_empty() { break }
 
     round = round +% 1
+
+    // Patient sweeps take quadratic time on some networks, and hasty ones do on others, so they
+    // take turns.
+    patience = if round >= many_rounds and round % 2 == 0 { work_limit } else { 0 }
     solver.work = 0
     spec measured = solver.work_left()
     while not holders.is_empty() and solver.work <= work_limit {
@@ -117,7 +122,7 @@ pub fn route(take balances: List<i128>, arcs: [(Int, Int)]) -> Routing {
         or (solver.work == 0 and holders.size > 0 and solver.are_holders(holders))
       decreases (solver.work_left(), holders.size)
 
-      holders = solver.sweep(network, holders)
+      holders = solver.sweep(network, holders, patience)
     }
 
     if round % many_rounds == 0 and spreads_left > 0 {
@@ -139,13 +144,20 @@ type Solver {
   // Where to resume in each vertex's arcs. The earlier ones lead no closer to a demand.
   next_arcs: List<Size>,
   // The vertices that became holders during this sweep, farthest first.
-  arrivals: Deque<u32> = Deque(),
-  // How many arcs have been looked at since the distances were measured. It only decides when
-  // they're measured again, so it may wrap, though that would take centuries.
+  arrivals: Heap<Arrival> = Heap(),
+  // How many arcs have been looked at since the distances were measured. It only decides what
+  // the solver tries next, so it may wrap, though that would take centuries.
   work: Int = 0,
   // The balances and arcs that route was given.
   given: ProofOnly<List<i128>>,
   arcs: ProofOnly<List<(Int, Int)>>,
+}
+
+// A holder's distance doesn't change while it waits, so the heap keeps it at hand.
+type Arrival { distance: u32, vertex: u32 }
+
+fn is_farther(one: Arrival, other: Arrival) -> Bool {
+  (one.distance, one.vertex) > (other.distance, other.vertex)
 }
 
 // Supply can go forward along any arc, or backward to cancel the flow that an arc already has.
@@ -229,7 +241,16 @@ fn Solver.measure_distances(edit self, network: graph.Network) -> List<u32> {
 //
 // The farthest goes first, so supplies that share a long route travel it together. Taken in the
 // order that they arrive, they'd travel it one by one, in quadratic time.
-fn Solver.sweep(edit self, network: graph.Network, take holders: List<u32>) -> List<u32> {
+//
+// For the same reason, a patient sweep tries a stuck holder again at once, so that the little that
+// got through waits for the rest. Once the count of work reaches `patience`, stuck ones are left
+// for the next sweep.
+fn Solver.sweep(
+  edit self,
+  network: graph.Network,
+  take holders: List<u32>,
+  patience: Int,
+) -> List<u32> {
   proved require @is_sound(network), @can_give(holders)
   claim @is_sound(network) and @follows(old self) and @can_give(result)
   claim @work_left() <= (old self).work_left()
@@ -255,7 +276,8 @@ fn Solver.sweep(edit self, network: graph.Network, take holders: List<u32>) -> L
     @discharge(network, vertex)
     if @balances[vertex] > 0 {
       @relabel(network, vertex)
-      if @distances[vertex] != cut_off { stuck.push(vertex) }
+      if @distances[vertex] == cut_off { continue }
+      if @work < patience { holders.push(vertex) } else { stuck.push(vertex) }
     }
   }
 
@@ -264,9 +286,12 @@ fn Solver.sweep(edit self, network: graph.Network, take holders: List<u32>) -> L
 }
 
 fn Solver.take_farthest(edit self, edit holders: List<u32>) -> u32? {
-  arrival = @arrivals.first() else return holders.pop()
-  holder = holders.last() else return @arrivals.pop_front()
-  if @distances[holder] >= @distances[arrival] { holders.pop() } else { @arrivals.pop_front() }
+  arrival = @arrivals.peek() else return holders.pop()
+  if holders.last() is some(holder) and @distances[holder] >= arrival.distance {
+    return holders.pop()
+  }
+
+  @arrivals.pop(is_farther)?.vertex
 }
 
 // Passes as much of a vertex's supply as it can to neighbors that are closer to a demand.
@@ -296,14 +321,11 @@ fn Solver.discharge(edit self, network: graph.Network, vertex: u32) {
 }
 
 fn Solver.push(edit self, from: u32, to: u32, arc: u32) {
-  proved require @adds_up(),
-    @can_give(@arrivals.items()),
-    @can_give([from]),
-    @balances.size == @given.size
+  proved require @adds_up(), @arrivals_can_give(), @can_give([from]), @balances.size == @given.size
   proved require is_solvable(@given, @arcs)
   proved require to < @balances.size, from != to, joins(@arcs, arc, from, to)
   proved require @distances.size == @balances.size, @distances[to] < @distances[from]
-  claim @adds_up() and @can_give(@arrivals.items()) and @follows(old self)
+  claim @adds_up() and @arrivals_can_give() and @follows(old self)
   claim @has_pushed_or_kept(old self)
   claim @balances[from] == 0 or (to < from and @flows[arc] == 0)
   claim every other, flow in old @flows { other == arc or @flows[other] == flow }
@@ -314,7 +336,9 @@ fn Solver.push(edit self, from: u32, to: u32, arc: u32) {
   amount = if from < to { @balances[from] } else { min(@balances[from], @flows[arc]) }
   had_supply = @balances[to] > 0
   @send(from, to, arc, amount)
-  if not had_supply and @balances[to] > 0 { @arrivals.push_back(to) }
+  if not had_supply and @balances[to] > 0 {
+    @arrivals.push(Arrival { distance: @distances[to], vertex: to }, is_farther)
+  }
 
   proof pushing_is_progress(old self, self, from, to, amount)
 }

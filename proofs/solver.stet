@@ -78,10 +78,14 @@ spec fn Solver.can_give(self, vertices: [u32]) -> Bool {
   every vertex in vertices { vertex < @balances.size and @balances[vertex] >= 0 }
 }
 
+spec fn Solver.arrivals_can_give(self) -> Bool {
+  every arrival in @arrivals.items() { @can_give([arrival.vertex]) }
+}
+
 spec fn Solver.is_sound(self, network: graph.Network) -> Bool {
   @fits(network)
     and @adds_up()
-    and @can_give(@arrivals.items())
+    and @arrivals_can_give()
     and @has_lower_bounds()
     and @skips_only_blocked_arcs(network)
 }
