@@ -8,6 +8,10 @@
   is never chosen, but it still orders the nodes around it.
 - **Which nodes "could all be active at once"?** Those of which none reaches another, by any number
   of edges. The weighted search has no stricter mode.
+- **Is quadratic time acceptable on some graphs?** The spec gives no sizes or times. Most graphs of a
+  million nodes take seconds, but some long, narrow ones of 100,000 take over a minute (README.md,
+  Speed). Each reordering of the solver's work that was tried only changed which graphs are slow.
+  Ruling them out would take another algorithm, with new proofs.
 
 ## Rules that must always hold
 1. Every job is on exactly one machine: each node lies in exactly one chain.
