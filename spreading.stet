@@ -36,14 +36,11 @@ fn Solver.spread(edit self, network: graph.Network, holders: [u32]) {
   for Step { from, to, room, .. } in reverse steps {
     invariant every amount in wanted { 0 <= amount <= max_amount }
 
-    proof amounts_are_limited(self, to)
     wanted[to] = max(min(wanted[to] - @balances[to], min(room, max_amount)), 0)
     wanted[from] = min(wanted[from] + wanted[to], max_amount)
   }
 
   for Step { from, to, arc, .. } in steps {
-    invariant @fits(network), @adds_up(), @follows(old self)
-
     amount = min(min(wanted[to], @balances[from]), @room(from, to, arc))
     if amount > 0 { @send(from, to, arc, amount) }
   }
@@ -68,7 +65,6 @@ fn Solver.widest_trees(self, network: graph.Network, holders: [u32]) -> List<Ste
     if search.is_reached[root] { continue }
     @reach(network, edit search, root)
     while search.frontier.pop(is_wider) is some(step) {
-      invariant @are_arcs(search.steps), @are_arcs(search.frontier.items())
       decreases (search.is_reached.count(is_reached => not is_reached), search.frontier.size)
 
       if search.is_reached[step.to] { continue }

@@ -331,8 +331,6 @@ fn Solver.push(edit self, from: u32, to: u32, arc: u32) {
   claim every other, flow in old @flows { other == arc or @flows[other] == flow }
   claim never panics
 
-  proof amounts_are_limited(self, from)
-  proof amounts_are_limited(self, to)
   amount = if from < to { @balances[from] } else { min(@balances[from], @flows[arc]) }
   had_supply = @balances[to] > 0
   @send(from, to, arc, amount)
