@@ -1,17 +1,7 @@
 # Notes
 
 ## Open questions about the spec
-- **What goes with the chains in the stricter mode?** The spec only promises an equally large
-  unordered set in the ordinary mode, and with direct edges there often isn't one. So that mode
-  returns a bottleneck as its evidence: some nodes that have too few direct predecessors to go round.
-- **May a weight be zero or negative?** The spec says "integer", so any Int is accepted. Such a node
-  is never chosen, but it still orders the nodes around it.
-- **Which nodes "could all be active at once"?** Those of which none reaches another, by any number
-  of edges. The weighted search has no stricter mode.
-- **Is quadratic time acceptable on some graphs?** The spec gives no sizes or times. Most graphs of a
-  million nodes take seconds, but some long, narrow ones of 100,000 take over a minute (README.md,
-  Speed). Each reordering of the solver's work that was tried only changed which graphs are slow.
-  Ruling them out would take another algorithm, with new proofs.
+None.
 
 ## Rules that must always hold
 1. Every job is on exactly one machine: each node lies in exactly one chain.
@@ -22,11 +12,32 @@
    two numbers are equal.
 5. No set that could be active at once weighs more than the heaviest set, and its weight is exact.
 6. A graph with a cycle, or with an edge to a node that isn't there, is refused, and any other graph
-   that fits gets an answer.
+   that fits gets an answer. A plan is only refused when too few machines are available.
+7. No allowed plan is cheaper than the one I get, and its evidence passes the check in README.md, which
+   no dearer plan can pass.
+8. In a plan, every job is on exactly one machine, every route really leads from one job to the next,
+   and the stated costs are exactly what those machines pay.
+9. A plan never uses more machines than I have. If I don't say how many, it uses the fewest possible.
 
 ## Other rules
+- The stricter mode's evidence is a bottleneck: some nodes that have too few direct predecessors to go
+  round.
+- A weight may be any Int. A node whose weight is zero or less is never chosen, but it still orders the
+  nodes around it.
+- The weighted search has no stricter mode. Nodes could be active at once if none reaches another, by
+  any number of edges.
+- Quadratic time on some unusual graphs is acceptable, so long as README.md says so.
 - An edge from a node to itself is a cycle of one node.
 - A graph with several faults is refused for the first of these: its size, its first edge to a missing
   node, a cycle. If both ends of that edge are missing, its start is the one that's named. The cycle
   that's reported has no node twice, but needn't be the shortest.
 - A graph may have no nodes, and then every answer is empty.
+- A machine pays the start cost of its first job, the end cost of its last, and each edge that it travels
+  between its jobs, even if another machine pays for that edge too. It travels nowhere before its first
+  job or after its last. Any cost may be zero or negative, and totals are exact.
+- Start and end costs are zero if they're left out. A list of costs of the wrong length panics, even an
+  empty one.
+- Given a number of machines, the plan is the cheapest with at most that many, and has the fewest
+  machines among equally cheap ones. Too few are refused with the number needed and the mode's evidence.
+  A negative number is too few, even for no jobs.
+- A plan's memory is in proportion to the jobs and edges, even if many machines share a long route.
