@@ -3,7 +3,7 @@
 
 pub module
 
-part dag, sorting, network, unordered, cover, paths
+part dag, sorting, network, unordered, cover, paths, routes
 part proofs/sorting, proofs/reach, proofs/weight, proofs/counting
 part proofs/traffic, proofs/machines, proofs/starts
 

@@ -1,0 +1,54 @@
+// The routes of all the machines, in memory that's in proportion to the graph.
+//
+// Thousands of machines may share a route of thousands of edges, so the routes aren't listed.
+// Instead the machines queue at each node, and each edge takes a run of places in one queue to a
+// run in another. Those that pass a node keep their places. The one just behind them does its job.
+
+part of chains
+
+type Routes {
+  // The edges that machines take from each node, in the order of its queue.
+  hops: List<List<Hop>>,
+  // How many machines pass each node without doing its job.
+  passing: List<u32>,
+}
+
+// An edge that takes `count` machines, and the place of the first as they leave and as they arrive.
+type Hop { edge: Int, to: Int, count: u32, departure: u32, arrival: u32 }
+
+// Makes routes from the number of machines that take each edge, and that pass each node.
+fn Dag.routes_of(self, flows: [Int], passing: [Int]) -> Routes {
+  require flows.size == @edges.size, passing.size == @node_count
+
+  var hops = List.filled(@node_count, List<Hop>())
+  var departed = List.filled(@node_count, u32(0)), arrived = List.filled(@node_count, u32(0))
+  for edge, (from, to) in @edges {
+    count = u32(flows[edge])
+    if count == 0 { continue }
+    hops[from].push(Hop { edge, to, count, departure: departed[from], arrival: arrived[to] })
+    departed[from] += count
+    arrived[to] += count
+  }
+
+  Routes { hops, passing: passing.map(count => u32(count)) }
+}
+
+// The edges from a job to its machine's next one, which are none if it's that machine's last.
+fn Routes.after(self, job: Int) -> List<Int> {
+  require 0 <= job < @passing.size
+
+  var route = List<Int>(), node = job, place = Int(@passing[job])
+  while hop_for(@hops[node], place) is some(hop) {
+    route.push(hop.edge)
+    node = hop.to
+    place += Int(hop.arrival) - hop.departure
+    if place == @passing[node] { break }
+  }
+
+  route
+}
+
+fn hop_for(hops: [Hop], place: Int) -> Hop? {
+  hop = try hops.get(hops.partition_point(each => each.departure <= place) - 1)
+  if 0 <= place - hop.departure < hop.count { hop } else { none }
+}
