@@ -1,12 +1,14 @@
 // Covers an acyclic graph with the fewest chains, and finds the largest or the heaviest set of
-// nodes of which none reaches another.
+// nodes of which none reaches another. Given costs, it finds the cheapest plan for the machines.
 
 pub module
 
-part dag, sorting, network, unordered, cover, paths, routes
+part dag, sorting, network, unordered, cover, paths
+part plan, fleet, routes
 part proofs/sorting, proofs/reach, proofs/weight, proofs/counting
 part proofs/traffic, proofs/machines, proofs/starts
 
 import graph
 import ./proofs/flow { inflow, outflow }
+import ./simplex { Arc, Load }
 import ./transport

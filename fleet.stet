@@ -1,0 +1,62 @@
+// Turns the search for a plan into a minimum cost flow problem, in which the machines are the flow.
+//
+// One machine has to get to the start of each job, and one leaves its end. Those are apart from the
+// vertices that the edges join, so a machine can only go from or to the depot by way of a job that
+// it does itself.
+//
+//     depot out -> job start <- way in -> way out <- job end -> depot in
+//                                 ^           |
+//                               edges       edges
+
+part of chains
+
+// The depot's two vertices come first, and then four for each job.
+const depot_out: u32 = 0
+const depot_in: u32 = 1
+
+fn job_start(job: Int) -> u32 { u32(4 * job + 2) }
+fn job_end(job: Int) -> u32 { u32(4 * job + 3) }
+fn way_in(job: Int) -> u32 { u32(4 * job + 4) }
+fn way_out(job: Int) -> u32 { u32(4 * job + 5) }
+
+// The cheapest routes for at most `limit` machines, which has to be enough.
+fn Dag.cheapest_routes(self, costs: Costs, mode: Mode, limit: Int) -> Routes {
+  var arcs = List.filled_by(@edges.size, edge => {
+    Arc { from: way_out(@edges[edge].0), to: way_in(@edges[edge].1), cost: costs.edges[edge] }
+  })
+
+  if mode == :ordinary {
+    for job in 0..@node_count {
+      arcs.push(Arc { from: way_in(job), to: way_out(job), cost: 0 })
+    }
+  }
+
+  // The solver starts from a machine for each job, which is far quicker than starting from none.
+  var start = List<Load>()
+  for job in 0..@node_count {
+    arcs.push(Arc { from: way_in(job), to: job_start(job), cost: 0 })
+    arcs.push(Arc { from: job_end(job), to: way_out(job), cost: 0 })
+    start.push(add_load(edit arcs, depot_out, job_start(job), costs.start(job), 1))
+    start.push(add_load(edit arcs, job_end(job), depot_in, costs.end(job), 1))
+  }
+
+  // Those beyond the limit are borrowed, for more than any machine could save.
+  if limit < @node_count {
+    penalty = arcs.sum(arc => arc.cost.abs()) + 1
+    start.insert(0, add_load(edit arcs, depot_in, depot_out, penalty, @node_count - limit))
+  }
+
+  flows = simplex.cheapest_flow(4 * @node_count + 2, arcs, start).flows
+  passing = match mode {
+    :ordinary => flows[@edges.size..@edges.size + @node_count].list()
+    :strict => List.filled(@node_count, 0)
+  }
+
+  @routes_of(flows[..@edges.size], passing)
+}
+
+// Adds an arc, and returns a load on it.
+fn add_load(edit arcs: List<Arc>, from: u32, to: u32, cost: i128, amount: Int) -> Load {
+  arcs.push(Arc { from, to, cost })
+  Load { arc: arcs.size - 1, amount }
+}

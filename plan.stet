@@ -1,0 +1,111 @@
+// The cheapest plan, in which each node is a job that one of the machines has to do.
+
+part of chains
+
+// A machine goes from each job to the next by one or more edges, or in the stricter mode by one.
+pub type Mode = ordinary | strict
+
+// A cost for each edge, in the order that the edges were given, and for starting and for ending at
+// each job. Start or end costs that are left out are zero. Any cost may be zero or negative.
+pub data Costs { edges: List<Int>, starts: List<Int>? = none, ends: List<Int>? = none }
+
+pub fn Costs.fits(self, dag: Dag) -> Bool {
+  @edges.size == dag.edges.size
+    and (@starts is not some(starts) or starts.size == dag.node_count)
+    and (@ends is not some(ends) or ends.size == dag.node_count)
+}
+
+fn Costs.start(self, job: Int) -> Int {
+  if @starts is some(starts) { starts[job] } else { 0 }
+}
+
+fn Costs.end(self, job: Int) -> Int {
+  if @ends is some(ends) { ends[job] } else { 0 }
+}
+
+pub type Plan {
+  // Each machine's jobs. The machines are in ascending order of their first jobs.
+  pub readonly machines: List<List<Int>>,
+  // What each of those machines pays, and what they all do.
+  pub readonly machine_costs: List<i128>,
+  pub readonly total: i128,
+  routes: Routes,
+}
+
+// The edges that a job's machine travels to its next job, by their positions in the graph's list.
+// There are none after a machine's last job. Each call takes time in proportion to its answer.
+pub fn Plan.route_after(self, job: Int) -> List<Int> {
+  require 0 <= job < @routes.passing.size
+
+  @routes.after(job)
+}
+
+// Finds the cheapest of the plans that have the fewest machines. Each machine pays the start cost
+// of its first job, the end cost of its last, and each edge that it travels in between.
+pub fn Dag.cheapest_plan(self, costs: Costs, mode: Mode = :ordinary) -> Plan {
+  require costs.fits(self)
+
+  needed = match mode {
+    :ordinary => @fewest_chains().chains.size
+    :strict => @fewest_paths().paths.size
+  }
+
+  routes = @cheapest_routes(costs, mode, needed)
+  machines = @link_up(@previous_along(routes))
+  if machines.size > needed { panic("the solver's plan has too many machines") }
+
+  var machine_costs = List<i128>(), total: i128 = 0
+  for jobs in machines {
+    cost = @checked_cost(costs, mode, jobs, routes)
+    machine_costs.push(cost)
+    total += cost
+  }
+
+  Plan { machines, machine_costs, total, routes }
+}
+
+// Returns the job whose route leads to each one, if any.
+fn Dag.previous_along(self, routes: Routes) -> List<Int?> {
+  var previous_jobs = List<Int?>.filled(@node_count, none)
+  for job in 0..@node_count {
+    edge = routes.after(job).last() else continue
+    next = @edges[edge].1
+    if @ranks[next] <= @ranks[job] { panic("the solver's route leads backward") }
+    previous_jobs[next] = job
+  }
+
+  previous_jobs
+}
+
+// What one machine pays, once it's been checked that its routes take it from each job to the next.
+fn Dag.checked_cost(self, costs: Costs, mode: Mode, jobs: [Int], routes: Routes) -> i128 {
+  last = jobs[jobs.size - 1]
+  if not routes.after(last).is_empty() { panic("the solver's machine goes on after its last job") }
+
+  var cost = i128(costs.start(jobs[0])) + costs.end(last)
+  for at in 1..jobs.size {
+    cost += @checked_route_cost(costs, mode, jobs[at - 1], jobs[at], routes.after(jobs[at - 1]))
+  }
+
+  cost
+}
+
+fn Dag.checked_route_cost(
+  self,
+  costs: Costs,
+  mode: Mode,
+  from: Int,
+  to: Int,
+  route: [Int],
+) -> i128 {
+  var cost: i128 = 0, node = from
+  for edge in route {
+    if @edges[edge].0 != node { panic("the solver's route has a gap") }
+    node = @edges[edge].1
+    cost += costs.edges[edge]
+  }
+
+  if route.is_empty() or node != to { panic("the solver's route doesn't lead to the next job") }
+  if mode == :strict and route.size > 1 { panic("the solver's route isn't direct") }
+  cost
+}

@@ -1,0 +1,122 @@
+import chains { Costs, Dag, Mode, Plan }
+import random
+import sim
+import tasks
+import ./model
+import ./plan_model { Spread, Timetable }
+
+fn routes_of(plan: Plan) -> List<List<List<Int>>> {
+  plan.machines.map(jobs => jobs.map(job => plan.route_after(job)))
+}
+
+test "case 1: the cheapest edge isn't always part of the cheapest plan" {
+  dag = Dag.new(4, [(0, 2), (0, 3), (1, 2), (1, 3)])
+  plan = dag.cheapest_plan(Costs { edges: [1, 2, 2, 10] }, each(Mode.all))
+  expect plan.machines == [[0, 3], [1, 2]] and routes_of(plan) == [[[1], []], [[2], []]]
+  expect plan.machine_costs == [2, 2] and plan.total == 4
+}
+
+const crossing: List<(Int, Int)> = [(0, 2), (1, 2), (2, 3), (2, 4)]
+
+test "case 2: one machine does the job at a crossing, and the other passes it" {
+  (dag, costs) = (Dag.new(5, crossing), Costs { edges: [1, 2, 4, 8] })
+  plan = dag.cheapest_plan(costs)
+  expect plan.machines.map(jobs => jobs.size).sorted() == [2, 3] and plan.total == 15
+
+  strict = dag.cheapest_plan(costs, :strict)
+  expect strict.machines == [[0, 2, 3], [1], [4]] and strict.total == 5
+}
+
+test "case 3: a repeated edge has its own cost, and a route can beat a direct edge" {
+  dag = Dag.new(5, crossing + [(1, 4), (2, 4)])
+  costs = Costs { edges: [1, 2, 4, 8, 20, 3] }
+  plan = dag.cheapest_plan(costs)
+  expect plan.machines.size == 2 and plan.total == 10
+  expect List.filled_by(5, job => plan.route_after(job)).join([]).sorted() == [0, 1, 2, 5]
+
+  strict = dag.cheapest_plan(costs, :strict)
+  expect strict.machines == [[0, 2, 3], [1, 4]] and strict.total == 25
+  expect routes_of(strict) == [[[0], [2], []], [[4], []]]
+}
+
+const zigzag: List<(Int, Int)> = [(0, 2), (0, 3), (1, 2)]
+
+test "case 4: the fewest machines are used, whatever that costs" {
+  plan = Dag.new(4, zigzag).cheapest_plan(Costs { edges: [0, 100, 100] }, each(Mode.all))
+  expect plan.machines == [[0, 3], [1, 2]] and plan.total == 200
+}
+
+test "case 6: a machine can't start at a job that it only passes" {
+  costs = Costs { edges: [1, 1], starts: [0, 50, 70] }
+  plan = Dag.new(3, [(0, 1), (0, 2)]).cheapest_plan(costs, each(Mode.all))
+  expect plan.machines == [[0, 2], [1]] and plan.machine_costs == [1, 50] and plan.total == 51
+}
+
+test "nor can it end at one" {
+  costs = Costs { edges: [1, 1], ends: [50, 70, 0] }
+  plan = Dag.new(3, [(0, 2), (1, 2)]).cheapest_plan(costs, each(Mode.all))
+  expect plan.machines == [[0], [1, 2]] and plan.machine_costs == [50, 1]
+}
+
+test "case 7: a total that's too large for an Int is exact" {
+  costs = Costs { edges: [9223372036854775807, 9223372036854775807] }
+  plan = Dag.new(3, [(0, 1), (1, 2)]).cheapest_plan(costs, each(Mode.all))
+  expect plan.machines == [[0, 1, 2]] and plan.total == 18446744073709551614
+}
+
+test "case 8: no jobs need no machines" {
+  plan = Dag.new(0, []).cheapest_plan(Costs { edges: [] }, each(Mode.all))
+  expect plan.machines.is_empty() and plan.machine_costs.is_empty() and plan.total == 0
+}
+
+fn panics(costs: Costs) -> Bool {
+  dag = Dag.new(2, [(0, 1)])
+  _ = tasks.isolated(() => dag.cheapest_plan(costs)) catch tasks.StopReport(_) { return true }
+  false
+}
+
+test "a list of costs of the wrong length panics" {
+  expect not panics(Costs { edges: [1], starts: [2, 3], ends: [4, 5] })
+
+  sim.allow_panics(3)
+  expect panics(Costs { edges: List.filled(each(0, 2), 1) })
+
+  wrong = List.filled(each(0, 1, 3), 1)
+  expect panics(Costs { edges: [1], starts: wrong }) and panics(Costs { edges: [1], ends: wrong })
+}
+
+// Checks the plan's jobs, routes and costs against the timetable.
+fn checked_plan(timetable: Timetable, mode: Mode) -> Plan {
+  Timetable { sample, edge_costs, starts, ends } = timetable
+  dag = Dag.new(sample.node_count, sample.edges)
+  plan = dag.cheapest_plan(Costs { edges: edge_costs, starts, ends }, mode)
+  expect sample.reachability().is_cover(plan.machines) and plan.machines.is_sorted()
+  expect plan.machine_costs.size == plan.machines.size and plan.total == plan.machine_costs.sum()
+  for at, routes in routes_of(plan) {
+    cost = timetable.machine_cost(mode == :strict, plan.machines[at], routes)
+    expect cost == plan.machine_costs[at]
+  }
+
+  plan
+}
+
+fn check_cheapest(timetable: Timetable, mode: Mode) {
+  totals = timetable.least_totals(mode == :strict)
+  needed = totals.find_where(total => total is not none) else panic("each job can have a machine")
+  plan = checked_plan(timetable, mode)
+  expect plan.machines.size == needed and totals[needed] == plan.total
+}
+
+test "every graph of up to four jobs, against a search of all the plans" {
+  var rng = random.new(1)
+  (mode, spread) = (each(Mode.all), each(Spread.all))
+  for sample in model.all_samples(each(0..=4)) {
+    check_cheapest(plan_model.random_timetable(edit rng, sample, spread), mode)
+  }
+}
+
+test "small random graphs, against that search" (seed: u32, mode: Mode, spread: Spread) {
+  var rng = random.new(seed)
+  sample = model.random_sample(edit rng, 9)
+  check_cheapest(plan_model.random_timetable(edit rng, sample, spread), mode)
+}
