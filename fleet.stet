@@ -20,9 +20,17 @@ fn way_in(job: Int) -> u32 { u32(4 * job + 4) }
 fn way_out(job: Int) -> u32 { u32(4 * job + 5) }
 
 // The cheapest routes for at most `limit` machines, which has to be enough.
+//
+// The solver is given twice each cost, and gains 1 for each machine that stays at the depot. Costs
+// are whole numbers, and each extra machine saves no more than the one before it did. So that gain
+// only breaks ties, in favor of fewer machines.
 fn Dag.cheapest_routes(self, costs: Costs, mode: Mode, limit: Int) -> Routes {
   var arcs = List.filled_by(@edges.size, edge => {
-    Arc { from: way_out(@edges[edge].0), to: way_in(@edges[edge].1), cost: costs.edges[edge] }
+    Arc {
+      from: way_out(@edges[edge].0),
+      to: way_in(@edges[edge].1),
+      cost: twice(costs.edges[edge]),
+    }
   })
 
   if mode == :ordinary {
@@ -36,12 +44,16 @@ fn Dag.cheapest_routes(self, costs: Costs, mode: Mode, limit: Int) -> Routes {
   for job in 0..@node_count {
     arcs.push(Arc { from: way_in(job), to: job_start(job), cost: 0 })
     arcs.push(Arc { from: job_end(job), to: way_out(job), cost: 0 })
-    start.push(add_load(edit arcs, depot_out, job_start(job), costs.start(job), 1))
-    start.push(add_load(edit arcs, job_end(job), depot_in, costs.end(job), 1))
+    start.push(add_load(edit arcs, depot_out, job_start(job), twice(costs.start(job)), 1))
+    start.push(add_load(edit arcs, job_end(job), depot_in, twice(costs.end(job)), 1))
   }
 
-  // Those beyond the limit are borrowed, for more than any machine could save.
-  if limit < @node_count {
+  if limit >= @node_count {
+    // No plan could use another machine, so this one is always idle.
+    start.insert(0, add_load(edit arcs, depot_out, depot_in, -1, 1))
+  } else {
+    // Those beyond the limit are borrowed, for more than any machine could save.
+    arcs.push(Arc { from: depot_out, to: depot_in, cost: -1 })
     penalty = arcs.sum(arc => arc.cost.abs()) + 1
     start.insert(0, add_load(edit arcs, depot_in, depot_out, penalty, @node_count - limit))
   }
@@ -54,6 +66,8 @@ fn Dag.cheapest_routes(self, costs: Costs, mode: Mode, limit: Int) -> Routes {
 
   @routes_of(flows[..@edges.size], passing)
 }
+
+fn twice(cost: Int) -> i128 { 2 * i128(cost) }
 
 // Adds an arc, and returns a load on it.
 fn add_load(edit arcs: List<Arc>, from: u32, to: u32, cost: i128, amount: Int) -> Load {

@@ -40,19 +40,32 @@ pub fn Plan.route_after(self, job: Int) -> List<Int> {
   @routes.after(job)
 }
 
-// Finds the cheapest of the plans that have the fewest machines. Each machine pays the start cost
-// of its first job, the end cost of its last, and each edge that it travels in between.
-pub fn Dag.cheapest_plan(self, costs: Costs, mode: Mode = :ordinary) -> Plan {
+// Why a plan was refused: it takes more machines than are available.
+pub data TooFewMachines { needed: Int, evidence: Obstacle }
+
+// What shows that fewer machines won't do, in the ordinary mode or in the stricter one.
+pub type Obstacle = unordered(List<Int>) | bottleneck(Bottleneck)
+
+TooFewMachines is Shown {
+  fn text(self) -> Text {
+    "too few machines are available, since the jobs need {@needed}"
+  }
+}
+
+// Finds the cheapest plan with at most the `available` machines, and of those, one with the fewest.
+// If that's left out, it's the fewest that can do the jobs. Each machine pays the start cost of its
+// first job, the end cost of its last, and each edge that it travels in between.
+pub fn Dag.cheapest_plan(self, costs: Costs, mode: Mode = :ordinary, available: Int? = none) -> Plan
+    fails TooFewMachines {
   require costs.fits(self)
 
-  needed = match mode {
-    :ordinary => @fewest_chains().chains.size
-    :strict => @fewest_paths().paths.size
-  }
+  need = @need(mode)
+  limit = available else need.needed
+  if limit < need.needed { fail need }
 
-  routes = @cheapest_routes(costs, mode, needed)
+  routes = @cheapest_routes(costs, mode, limit)
   machines = @link_up(@previous_along(routes))
-  if machines.size > needed { panic("the solver's plan has too many machines") }
+  if machines.size > limit { panic("the solver's plan has too many machines") }
 
   var machine_costs = List<i128>(), total: i128 = 0
   for jobs in machines {
@@ -62,6 +75,20 @@ pub fn Dag.cheapest_plan(self, costs: Costs, mode: Mode = :ordinary) -> Plan {
   }
 
   Plan { machines, machine_costs, total, routes }
+}
+
+// The fewest machines that can do the jobs, as a refusal of any fewer.
+fn Dag.need(self, mode: Mode) -> TooFewMachines {
+  match mode {
+    :ordinary => {
+      cover = @fewest_chains()
+      TooFewMachines { needed: cover.chains.size, evidence: :unordered(cover.unordered) }
+    }
+    :strict => {
+      cover = @fewest_paths()
+      TooFewMachines { needed: cover.paths.size, evidence: :bottleneck(cover.bottleneck) }
+    }
+  }
 }
 
 // Returns the job whose route leads to each one, if any.

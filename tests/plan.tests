@@ -1,4 +1,4 @@
-import chains { Costs, Dag, Mode, Plan }
+import chains { Bottleneck, Costs, Dag, Mode, Plan, TooFewMachines }
 import random
 import sim
 import tasks
@@ -27,6 +27,18 @@ test "case 2: one machine does the job at a crossing, and the other passes it" {
   expect strict.machines == [[0, 2, 3], [1], [4]] and strict.total == 5
 }
 
+fn refusal(dag: Dag, costs: Costs, mode: Mode, available: Int) -> TooFewMachines {
+  _ = dag.cheapest_plan(costs, mode, available) catch error { return error }
+  panic("it wasn't refused")
+}
+
+test "case 2: two machines are too few for the stricter mode" {
+  error = refusal(Dag.new(5, crossing), Costs { edges: [1, 2, 4, 8] }, :strict, 2)
+  bottleneck = Bottleneck { nodes: [0, 1, 3, 4], predecessors: [2] }
+  expect error == TooFewMachines { needed: 3, evidence: :bottleneck(bottleneck) }
+  expect "{error}" == "too few machines are available, since the jobs need 3"
+}
+
 test "case 3: a repeated edge has its own cost, and a route can beat a direct edge" {
   dag = Dag.new(5, crossing + [(1, 4), (2, 4)])
   costs = Costs { edges: [1, 2, 4, 8, 20, 3] }
@@ -44,6 +56,28 @@ const zigzag: List<(Int, Int)> = [(0, 2), (0, 3), (1, 2)]
 test "case 4: the fewest machines are used, whatever that costs" {
   plan = Dag.new(4, zigzag).cheapest_plan(Costs { edges: [0, 100, 100] }, each(Mode.all))
   expect plan.machines == [[0, 3], [1, 2]] and plan.total == 200
+}
+
+test "case 4: a spare machine is used if it saves anything, and one is too few" {
+  (dag, costs, mode) = (Dag.new(4, zigzag), Costs { edges: [0, 100, 100] }, each(Mode.all))
+  plan = dag.cheapest_plan(costs, mode, available: each(3, 4, Int.max_value()))
+  expect plan.machines == [[0, 2], [1], [3]] and plan.total == 0
+  expect refusal(dag, costs, mode, 1).needed == 2
+}
+
+test "case 5: of two plans that cost the same, the one with fewer machines wins" {
+  (dag, mode) = (Dag.new(4, zigzag), each(Mode.all))
+  costs = Costs { edges: [0, 100, 100], starts: List.filled(4, 150) }
+  plan = dag.cheapest_plan(costs, mode, available: 4)
+  expect plan.machines == [[0, 2], [1], [3]] and plan.total == 450
+
+  tied = dag.cheapest_plan(Costs { ..costs, ends: List.filled(4, 50) }, mode, available: 4)
+  expect tied.machines == [[0, 3], [1, 2]] and tied.total == 600
+}
+
+test "a machine that saves only 1 is still used" {
+  plan = Dag.new(2, [(0, 1)]).cheapest_plan(Costs { edges: [1] }, each(Mode.all), available: 2)
+  expect plan.machines == [[0], [1]]
 }
 
 test "case 6: a machine can't start at a job that it only passes" {
@@ -64,9 +98,21 @@ test "case 7: a total that's too large for an Int is exact" {
   expect plan.machines == [[0, 1, 2]] and plan.total == 18446744073709551614
 }
 
+test "case 7: costs can be negative" {
+  dag = Dag.new(3, [(0, 1), (1, 2), (0, 2)])
+  plan = dag.cheapest_plan(Costs { edges: [-5, -5, 1] }, each(Mode.all), available: 3)
+  expect plan.machines == [[0, 1, 2]] and plan.total == -10
+}
+
 test "case 8: no jobs need no machines" {
-  plan = Dag.new(0, []).cheapest_plan(Costs { edges: [] }, each(Mode.all))
+  choices: List<Int?> = [none, 0, 1]
+  plan = Dag.new(0, []).cheapest_plan(Costs { edges: [] }, each(Mode.all), each(choices))
   expect plan.machines.is_empty() and plan.machine_costs.is_empty() and plan.total == 0
+}
+
+test "a negative number of machines is too few, even for no jobs" {
+  available = each(-1, Int.min_value())
+  expect refusal(Dag.new(0, []), Costs { edges: [] }, each(Mode.all), available).needed == 0
 }
 
 fn panics(costs: Costs) -> Bool {
@@ -85,12 +131,16 @@ test "a list of costs of the wrong length panics" {
   expect panics(Costs { edges: [1], starts: wrong }) and panics(Costs { edges: [1], ends: wrong })
 }
 
-// Checks the plan's jobs, routes and costs against the timetable.
-fn checked_plan(timetable: Timetable, mode: Mode) -> Plan {
+fn request(timetable: Timetable) -> (Dag, Costs) {
   Timetable { sample, edge_costs, starts, ends } = timetable
-  dag = Dag.new(sample.node_count, sample.edges)
-  plan = dag.cheapest_plan(Costs { edges: edge_costs, starts, ends }, mode)
-  expect sample.reachability().is_cover(plan.machines) and plan.machines.is_sorted()
+  (Dag.new(sample.node_count, sample.edges), Costs { edges: edge_costs, starts, ends })
+}
+
+// Checks the plan's jobs, routes and costs against the timetable.
+fn checked_plan(timetable: Timetable, mode: Mode, available: Int?) -> Plan {
+  (dag, costs) = request(timetable)
+  plan = dag.cheapest_plan(costs, mode, available)
+  expect timetable.sample.reachability().is_cover(plan.machines) and plan.machines.is_sorted()
   expect plan.machine_costs.size == plan.machines.size and plan.total == plan.machine_costs.sum()
   for at, routes in routes_of(plan) {
     cost = timetable.machine_cost(mode == :strict, plan.machines[at], routes)
@@ -100,11 +150,34 @@ fn checked_plan(timetable: Timetable, mode: Mode) -> Plan {
   plan
 }
 
+fn check_refusal(timetable: Timetable, mode: Mode, available: Int, needed: Int) {
+  (dag, costs) = request(timetable)
+  error = refusal(dag, costs, mode, available)
+  expect error.needed == needed
+  match error.evidence {
+    :unordered(nodes) => {
+      expect mode == :ordinary and nodes.size == needed
+      expect timetable.sample.reachability().is_unordered(nodes)
+    }
+    :bottleneck(bottleneck) => {
+      expect mode == :strict and bottleneck == dag.fewest_paths().bottleneck
+    }
+  }
+}
+
+// Tries no number of machines, and then every number up to more than there are jobs.
 fn check_cheapest(timetable: Timetable, mode: Mode) {
   totals = timetable.least_totals(mode == :strict)
   needed = totals.find_where(total => total is not none) else panic("each job can have a machine")
-  plan = checked_plan(timetable, mode)
-  expect plan.machines.size == needed and totals[needed] == plan.total
+  fewest = checked_plan(timetable, mode, none)
+  expect fewest.machines.size == needed and totals[needed] == fewest.total
+
+  for available in 0..needed { check_refusal(timetable, mode, available, needed) }
+  for available in needed..=totals.size {
+    least = totals.first_items(available + 1).filter_map(total => total).min()
+    plan = checked_plan(timetable, mode, available)
+    expect least == plan.total and totals.find(least) == plan.machines.size
+  }
 }
 
 test "every graph of up to four jobs, against a search of all the plans" {
