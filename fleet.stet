@@ -19,12 +19,16 @@ fn job_end(job: Int) -> u32 { u32(4 * job + 3) }
 fn way_in(job: Int) -> u32 { u32(4 * job + 4) }
 fn way_out(job: Int) -> u32 { u32(4 * job + 5) }
 
-// The cheapest routes for at most `limit` machines, which has to be enough.
+// The solver's answer, which hasn't been checked. The prices show that no plan within the limit is
+// cheaper, and the tie prices that every plan with fewer machines is dearer.
+type Proposal { routes: Routes, prices: Prices, tie_prices: Prices }
+
+// Finds the cheapest routes for at most `limit` machines, which has to be enough.
 //
 // The solver is given twice each cost, and gains 1 for each machine that stays at the depot. Costs
 // are whole numbers, and each extra machine saves no more than the one before it did. So that gain
 // only breaks ties, in favor of fewer machines.
-fn Dag.cheapest_routes(self, costs: Costs, mode: Mode, limit: Int) -> Routes {
+fn Dag.propose(self, costs: Costs, mode: Mode, limit: Int) -> Proposal {
   var arcs = List.filled_by(@edges.size, edge => {
     Arc {
       from: way_out(@edges[edge].0),
@@ -58,13 +62,31 @@ fn Dag.cheapest_routes(self, costs: Costs, mode: Mode, limit: Int) -> Routes {
     start.insert(0, add_load(edit arcs, depot_in, depot_out, penalty, @node_count - limit))
   }
 
-  flows = simplex.cheapest_flow(4 * @node_count + 2, arcs, start).flows
+  simplex.Optimum { flows, prices } = simplex.cheapest_flow(4 * @node_count + 2, arcs, start)
   passing = match mode {
     :ordinary => flows[@edges.size..@edges.size + @node_count].list()
     :strict => List.filled(@node_count, 0)
   }
 
-  @routes_of(flows[..@edges.size], passing)
+  Proposal {
+    routes: @routes_of(flows[..@edges.size], passing),
+    prices: @halved(prices, :floor),
+    tie_prices: @halved(prices, :ceiling),
+  }
+}
+
+// Turns the solver's prices into ones for the real costs. Either way of rounding keeps each even
+// difference exact. An idle machine's gain becomes a fee of 0 one way, and of 1 the other.
+fn Dag.halved(self, prices: [i128], rounding: Round) -> Prices {
+  halves = prices.map(price => {
+    (price - prices[depot_in]).div_round(2, rounding) else panic("a half fits")
+  })
+
+  Prices {
+    arriving: List.filled_by(@node_count, job => halves[way_in(job)]),
+    leaving: List.filled_by(@node_count, job => halves[way_out(job)]),
+    fee: halves[depot_out],
+  }
 }
 
 fn twice(cost: Int) -> i128 { 2 * i128(cost) }

@@ -29,6 +29,8 @@ pub type Plan {
   // What each of those machines pays, and what they all do.
   pub readonly machine_costs: List<i128>,
   pub readonly total: i128,
+  // The evidence that no allowed plan is cheaper.
+  pub readonly prices: Prices,
   routes: Routes,
 }
 
@@ -63,7 +65,7 @@ pub fn Dag.cheapest_plan(self, costs: Costs, mode: Mode = :ordinary, available: 
   limit = available else need.needed
   if limit < need.needed { fail need }
 
-  routes = @cheapest_routes(costs, mode, limit)
+  Proposal { routes, prices, tie_prices } = @propose(costs, mode, limit)
   machines = @link_up(@previous_along(routes))
   if machines.size > limit { panic("the solver's plan has too many machines") }
 
@@ -74,7 +76,16 @@ pub fn Dag.cheapest_plan(self, costs: Costs, mode: Mode = :ordinary, available: 
     total += cost
   }
 
-  Plan { machines, machine_costs, total, routes }
+  if total != @checked_floor(costs, mode, prices, limit) {
+    panic("the solver's plan isn't the cheapest")
+  }
+
+  // With a positive fee, the floor is higher for fewer machines.
+  if tie_prices.fee <= 0 or total != @checked_floor(costs, mode, tie_prices, machines.size) {
+    panic("the solver's plan has a machine that saves nothing")
+  }
+
+  Plan { machines, machine_costs, total, prices, routes }
 }
 
 // The fewest machines that can do the jobs, as a refusal of any fewer.

@@ -1,9 +1,9 @@
-import chains { Bottleneck, Costs, Dag, Mode, Plan, TooFewMachines }
+import chains { Bottleneck, Costs, Dag, Mode, Plan, Prices, TooFewMachines }
 import random
 import sim
 import tasks
 import ./model
-import ./plan_model { Spread, Timetable }
+import ./plan_model { Figures, Spread, Timetable }
 
 fn routes_of(plan: Plan) -> List<List<List<Int>>> {
   plan.machines.map(jobs => jobs.map(job => plan.route_after(job)))
@@ -136,7 +136,7 @@ fn request(timetable: Timetable) -> (Dag, Costs) {
   (Dag.new(sample.node_count, sample.edges), Costs { edges: edge_costs, starts, ends })
 }
 
-// Checks the plan's jobs, routes and costs against the timetable.
+// Checks the plan's jobs, routes, costs and evidence against the timetable.
 fn checked_plan(timetable: Timetable, mode: Mode, available: Int?) -> Plan {
   (dag, costs) = request(timetable)
   plan = dag.cheapest_plan(costs, mode, available)
@@ -147,6 +147,15 @@ fn checked_plan(timetable: Timetable, mode: Mode, available: Int?) -> Plan {
     expect cost == plan.machine_costs[at]
   }
 
+  Prices { arriving, leaving, fee } = plan.prices
+  allowed = available else plan.machines.size
+  expect plan.machines.size <= allowed
+  expect timetable.passes_check(
+    mode == :strict,
+    Figures { arriving, leaving, fee },
+    allowed,
+    plan.total,
+  )
   plan
 }
 
@@ -192,4 +201,18 @@ test "small random graphs, against that search" (seed: u32, mode: Mode, spread: 
   var rng = random.new(seed)
   sample = model.random_sample(edit rng, 9)
   check_cheapest(plan_model.random_timetable(edit rng, sample, spread), mode)
+}
+
+test "larger random graphs, by their evidence" (seed: u32, mode: Mode, spread: Spread) {
+  var rng = random.new(seed)
+  sample = model.random_sample(edit rng, 100)
+  timetable = plan_model.random_timetable(edit rng, sample, spread)
+  fewest = checked_plan(timetable, mode, none)
+  available = rng.between(fewest.machines.size, sample.node_count)
+  plan = checked_plan(timetable, mode, available)
+  expect plan.total <= fewest.total
+
+  again = checked_plan(timetable, mode, available)
+  expect again.machines == plan.machines and routes_of(again) == routes_of(plan)
+  expect again.prices == plan.prices
 }

@@ -101,3 +101,29 @@ pub fn Timetable.machine_cost(self, is_strict: Bool, jobs: [Int], routes: [List<
 
   none
 }
+
+pub data Figures { arriving: List<i128>, leaving: List<i128>, fee: i128 }
+
+// The check in README.md, step by step.
+pub fn Timetable.passes_check(
+  self,
+  is_strict: Bool,
+  figures: Figures,
+  allowed: Int,
+  total: i128,
+) -> Bool {
+  Figures { arriving, leaving, fee } = figures
+  if arriving.size != @sample.node_count or leaving.size != @sample.node_count { return false }
+  if fee < 0 { return false }
+  for edge, (from, to) in @sample.edges {
+    if @edge_costs[edge] < arriving[to] - leaving[from] { return false }
+  }
+
+  var shares: i128 = 0
+  for job in 0..@sample.node_count {
+    if not is_strict and arriving[job] < leaving[job] { return false }
+    shares += min(arriving[job], @starts[job] + fee) + min(-leaving[job], @ends[job])
+  }
+
+  total == shares - fee * allowed
+}
