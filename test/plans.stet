@@ -1,0 +1,102 @@
+// Runs cheapest_plan at the ticket's sizes, with limits on its time and its memory.
+
+import chains { Costs, Dag, Mode, Plan }
+import graph
+import tasks
+import ../bench/buses
+import ../bench/shapes { Shape }
+
+const size = 20_000
+
+// The slowest of these takes about 15 s, and most take less than 5.
+const time_limit = 90s
+
+// A table of every two jobs wouldn't fit in this, and nor would a list of every route.
+const memory_limit = 150_000_000
+
+fn plan_for(name: Str, shape: Shape, costs: Costs, mode: Mode, available: Int? = none) -> Plan {
+  dag = Dag.new(shape.node_count, shape.edges)
+  limits = tasks.Limits { cpu: :total(time_limit), memory: memory_limit }
+  tasks.isolated(limits: limits, () => dag.cheapest_plan(costs, mode, available)) catch error {
+    panic("{name}: {error}")
+  }
+}
+
+fn check(name: Str, plan: Plan, machines: Int, total: i128) {
+  if plan.machines.size != machines or plan.total != total {
+    panic("{name}: found {plan.machines.size} machines, which cost {plan.total}")
+  }
+}
+
+// The stricter mode's fewest machines and least total, according to the graph package's solver.
+// Each edge that's taken saves a machine, along with an end cost and a start cost.
+fn by_matching(shape: Shape, costs: Costs) -> (Int, i128) {
+  (jobs, starts, ends) = (shape.node_count, costs.starts else [], costs.ends else [])
+  (source, sink) = (2 * jobs, 2 * jobs + 1)
+
+  // That solver takes no negative costs, so this is added to each edge.
+  offset = 1_000_000
+  var edges = List<(Int, Int)>(), changes = List<u32>()
+  for edge, (from, to) in shape.edges {
+    edges.push((from, jobs + to))
+    changes.push(u32(offset + costs.edges[edge] - ends[from] - starts[to]))
+  }
+
+  for job in 0..jobs { edges.extend([(source, job), (jobs + job, sink)]) }
+  changes.grow_to(edges.size, 0)
+  network = graph.Network.from_edges(sink + 1, edges) else panic("a small network")
+  flow = network.min_cost_flow(source, sink, edges.map(_ => u32(1)), changes, jobs)
+  (jobs - flow.total, starts.sum() + ends.sum() + flow.cost(changes) - offset * flow.total)
+}
+
+fn check_timetable() {
+  (shape, costs) = buses.timetable(1000)
+  if shape.edges.size < 450_000 { panic("the timetable is too small") }
+  (machines, total) = by_matching(shape, costs)
+  check("strict timetable", plan_for("strict timetable", shape, costs, :strict), machines, total)
+
+  // A bus that can pass a trip could also have gone straight on, so passing saves no buses.
+  plan = plan_for("timetable", shape, costs, :ordinary)
+  if plan.machines.size != machines or plan.total > total { panic("timetable: the wrong plan") }
+}
+
+// Every machine has to go from a source, through the whole neck, to a sink.
+fn check_hourglass() {
+  shape = shapes.hourglass(size, 1)
+  (third, most) = (size / 3, Int.max_value())
+  plan = plan_for("hourglass", shape, Costs { edges: shape.edges.map(_ => most) }, :ordinary)
+  check("hourglass", plan, third, i128(most) * third * (third + 1))
+  for jobs in plan.machines {
+    if jobs.sum(job => plan.route_after(job).size) != third + 1 { panic("hourglass: wrong route") }
+  }
+}
+
+// Each edge pays its machine 1, so it's best for one to go from each job in the first half of the
+// path to one in the second.
+fn check_paying_path() {
+  shape = shapes.path(size)
+  plan = plan_for("paying path", shape, Costs { edges: shape.edges.map(_ => -1) }, :ordinary, size)
+  check("paying path", plan, size / 2, -(size / 2) * (size / 2))
+}
+
+// These have 100,000 edges. With no costs every plan ties, so spare machines have to stay idle.
+fn check_random(name: Str, shape: Shape) {
+  scrambled = shape.scrambled(shape.random_labels())
+  dag = Dag.new(scrambled.node_count, scrambled.edges)
+  for mode in Mode.all {
+    fewest = if mode == :strict { dag.fewest_paths().paths } else { dag.fewest_chains().chains }
+    free = plan_for(name, scrambled, buses.random_costs(scrambled, 0, 0), mode, size)
+    check("free {name}", free, fewest.size, 0)
+
+    plan = plan_for(name, scrambled, buses.random_costs(scrambled, -100, 1000), mode)
+    if plan.machines.size != fewest.size { panic("{name}: the wrong number of machines") }
+  }
+}
+
+fn main() {
+  check_timetable()
+  check_hourglass()
+  check_paying_path()
+  check_random("random", shapes.band(size, size, 5))
+  check_random("narrow band", shapes.band(size, 20, 5))
+}
