@@ -4,7 +4,7 @@
 pub module
 
 part dag, sorting, network, unordered, cover, paths
-part plan, prices, fleet, routes
+part plan, costs, prices, fleet, routes
 part proofs/sorting, proofs/reach, proofs/weight, proofs/counting
 part proofs/traffic, proofs/machines, proofs/starts
 

@@ -2,27 +2,6 @@
 
 part of chains
 
-// A machine goes from each job to the next by one or more edges, or in the stricter mode by one.
-pub type Mode = ordinary | strict
-
-// A cost for each edge, in the order that the edges were given, and for starting and for ending at
-// each job. Start or end costs that are left out are zero. Any cost may be zero or negative.
-pub data Costs { edges: List<Int>, starts: List<Int>? = none, ends: List<Int>? = none }
-
-pub fn Costs.fits(self, dag: Dag) -> Bool {
-  @edges.size == dag.edges.size
-    and (@starts is not some(starts) or starts.size == dag.node_count)
-    and (@ends is not some(ends) or ends.size == dag.node_count)
-}
-
-fn Costs.start(self, job: Int) -> Int {
-  if @starts is some(starts) { starts[job] } else { 0 }
-}
-
-fn Costs.end(self, job: Int) -> Int {
-  if @ends is some(ends) { ends[job] } else { 0 }
-}
-
 pub type Plan {
   // Each machine's jobs. The machines are in ascending order of their first jobs.
   pub readonly machines: List<List<Int>>,
@@ -38,9 +17,15 @@ pub type Plan {
 // There are none after a machine's last job. Each call takes time in proportion to its answer.
 pub fn Plan.route_after(self, job: Int) -> List<Int> {
   require 0 <= job < @routes.passing.size
+  claim result == @all_routes()[job]
+  claim never panics
+  claim terminates
 
   @routes.after(job)
 }
+
+// The route after each job.
+pub spec fn Plan.all_routes(self) -> [List<Int>] { @routes.listed() }
 
 // Why a plan was refused: it takes more machines than are available.
 pub data TooFewMachines { needed: Int, evidence: Obstacle }
@@ -60,6 +45,17 @@ TooFewMachines is Shown {
 pub fn Dag.cheapest_plan(self, costs: Costs, mode: Mode = :ordinary, available: Int? = none) -> Plan
     fails TooFewMachines {
   require costs.fits(self)
+  claim if succeeds {
+    @is_plan(mode, result.machines, result.all_routes()) and first_nodes_ascend(result.machines)
+  }
+
+  claim if succeeds {
+    result.total == costs.of_plan(result.machines, result.all_routes())
+      and result.machine_costs.size == result.machines.size
+      and every at, jobs in result.machines {
+        result.machine_costs[at] == costs.of_machine(jobs, result.all_routes())
+      }
+  }
 
   need = @need(mode)
   limit = available else need.needed
@@ -70,7 +66,13 @@ pub fn Dag.cheapest_plan(self, costs: Costs, mode: Mode = :ordinary, available: 
   if machines.size > limit { panic("the solver's plan has too many machines") }
 
   var machine_costs = List<i128>(), total: i128 = 0
-  for jobs in machines {
+  for at, jobs in machines {
+    invariant machine_costs.size == at and total == costs.of_plan(machines[..at], routes.listed())
+    invariant every done, run in machines[..at] {
+      @is_run(mode, run, routes.listed())
+        and machine_costs[done] == costs.of_machine(run, routes.listed())
+    }
+
     cost = @checked_cost(costs, mode, jobs, routes)
     machine_costs.push(cost)
     total += cost
@@ -104,8 +106,15 @@ fn Dag.need(self, mode: Mode) -> TooFewMachines {
 
 // Returns the job whose route leads to each one, if any.
 fn Dag.previous_along(self, routes: Routes) -> List<Int?> {
+  claim @are_links(result)
+
   var previous_jobs = List<Int?>.filled(@node_count, none)
   for job in 0..@node_count {
+    invariant @are_links(previous_jobs)
+    invariant every link in previous_jobs {
+      if link is some(before) { before < job }
+    }
+
     edge = routes.after(job).last() else continue
     next = @edges[edge].1
     if @ranks[next] <= @ranks[job] { panic("the solver's route leads backward") }
@@ -117,11 +126,23 @@ fn Dag.previous_along(self, routes: Routes) -> List<Int?> {
 
 // What one machine pays, once it's been checked that its routes take it from each job to the next.
 fn Dag.checked_cost(self, costs: Costs, mode: Mode, jobs: [Int], routes: Routes) -> i128 {
+  claim @is_run(mode, jobs, routes.listed())
+  claim result == costs.of_machine(jobs, routes.listed())
+
   last = jobs[jobs.size - 1]
   if not routes.after(last).is_empty() { panic("the solver's machine goes on after its last job") }
 
   var cost = i128(costs.start(jobs[0])) + costs.end(last)
   for at in 1..jobs.size {
+    invariant cost
+      == costs.of_start(jobs[0])
+        + costs.of_end(last)
+        + costs.of_travel(jobs[..at - 1], routes.listed())
+    invariant every done in 1..at {
+      0 <= jobs[done - 1] < routes.passing.size
+        and @is_route(mode, jobs[done - 1], jobs[done], routes.listed()[jobs[done - 1]])
+    }
+
     cost += @checked_route_cost(costs, mode, jobs[at - 1], jobs[at], routes.after(jobs[at - 1]))
   }
 
@@ -136,8 +157,13 @@ fn Dag.checked_route_cost(
   to: Int,
   route: [Int],
 ) -> i128 {
+  claim @is_route(mode, from, to, route) and result == costs.of_route(route)
+
   var cost: i128 = 0, node = from
-  for edge in route {
+  for at, edge in route {
+    invariant cost == costs.of_route(route[..at])
+    invariant if at == 0 { node == from } else { @is_route(:ordinary, from, node, route[..at]) }
+
     if @edges[edge].0 != node { panic("the solver's route has a gap") }
     node = @edges[edge].1
     cost += costs.edges[edge]

@@ -11,6 +11,17 @@ type Routes {
   hops: List<List<Hop>>,
   // How many machines pass each node without doing its job.
   passing: List<u32>,
+  // Each node's position in topological order, which shows that every route ends.
+  ranks: ProofOnly<List<Int>>,
+}
+  claim @hops.size == @passing.size and lead_forward(@hops, @ranks)
+
+spec fn lead_forward(hops: [List<Hop>], ranks: [Int]) -> Bool {
+  ranks.size == hops.size and every from, taken in hops {
+    every hop in taken {
+      leads_forward((from, hop.to), ranks) and ranks[hop.to] < ranks.size
+    }
+  }
 }
 
 // An edge that takes `count` machines, and the place of the first as they leave and as they arrive.
@@ -19,10 +30,13 @@ type Hop { edge: Int, to: Int, count: u32, departure: u32, arrival: u32 }
 // Makes routes from the number of machines that take each edge, and that pass each node.
 fn Dag.routes_of(self, flows: [Int], passing: [Int]) -> Routes {
   require flows.size == @edges.size, passing.size == @node_count
+  claim result.passing.size == @node_count
 
   var hops = List.filled(@node_count, List<Hop>())
   var departed = List.filled(@node_count, u32(0)), arrived = List.filled(@node_count, u32(0))
   for edge, (from, to) in @edges {
+    invariant lead_forward(hops, @ranks)
+
     count = u32(flows[edge])
     if count == 0 { continue }
     hops[from].push(Hop { edge, to, count, departure: departed[from], arrival: arrived[to] })
@@ -30,15 +44,20 @@ fn Dag.routes_of(self, flows: [Int], passing: [Int]) -> Routes {
     arrived[to] += count
   }
 
-  Routes { hops, passing: passing.map(count => u32(count)) }
+  Routes { hops, passing: passing.map(count => u32(count)), ranks: proof_only(@ranks) }
 }
 
 // The edges from a job to its machine's next one, which are none if it's that machine's last.
 fn Routes.after(self, job: Int) -> List<Int> {
   require 0 <= job < @passing.size
+  claim never panics
+  claim terminates
 
   var route = List<Int>(), node = job, place = Int(@passing[job])
   while hop_for(@hops[node], place) is some(hop) {
+    invariant 0 <= node < @hops.size
+    decreases @ranks.size - @ranks[node]
+
     route.push(hop.edge)
     node = hop.to
     place += Int(hop.arrival) - hop.departure
@@ -46,6 +65,14 @@ fn Routes.after(self, job: Int) -> List<Int> {
   }
 
   route
+}
+
+// The route after each job.
+spec fn Routes.listed(self) -> [List<Int>] {
+  claim result.size == @passing.size
+  claim every job, route in result { route == @after(job) }
+
+  range_list(0, @passing.size).map(job => @after(job))
 }
 
 fn hop_for(hops: [Hop], place: Int) -> Hop? {
