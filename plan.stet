@@ -39,6 +39,18 @@ TooFewMachines is Shown {
   }
 }
 
+// Whether the evidence is the mode's own kind, and shows that just this many machines are needed.
+pub spec fn Dag.is_need(self, mode: Mode, need: TooFewMachines) -> Bool {
+  match need.evidence {
+    :unordered(nodes) => mode == :ordinary and @is_unordered(nodes) and need.needed == nodes.size
+    :bottleneck(bottleneck) => {
+      mode == :strict
+        and @is_bottleneck(bottleneck)
+        and need.needed == bottleneck.nodes.size - bottleneck.predecessors.size
+    }
+  }
+}
+
 // Finds the cheapest plan with at most the `available` machines, and of those, one with the fewest.
 // If that's left out, it's the fewest that can do the jobs. Each machine pays the start cost of its
 // first job, the end cost of its last, and each edge that it travels in between.
@@ -55,6 +67,34 @@ pub fn Dag.cheapest_plan(self, costs: Costs, mode: Mode = :ordinary, available: 
       and every at, jobs in result.machines {
         result.machine_costs[at] == costs.of_machine(jobs, result.all_routes())
       }
+  }
+
+  // It never uses more machines than there are, and by default no plan has fewer.
+  claim if succeeds and available is some(count) { result.machines.size <= count }
+  claim if succeeds and available is none {
+    every machines: List<List<Int>> {
+      every routes: List<List<Int>> {
+        if @is_plan(mode, machines, routes) { machines.size >= result.machines.size }
+      }
+    }
+  }
+
+  // It's only refused if no plan has so few machines, and the number that it asks for is enough.
+  claim if fails error {
+    available is some(count) and count < error.needed and @is_need(mode, error)
+  }
+
+  claim if fails error {
+    every machines: List<List<Int>> {
+      every routes: List<List<Int>> {
+        if @is_plan(mode, machines, routes) { machines.size >= error.needed }
+      }
+    }
+  }
+
+  claim if fails error {
+    error.needed
+      == if mode == :strict { @fewest_paths().paths.size } else { @fewest_chains().chains.size }
   }
 
   need = @need(mode)
@@ -92,6 +132,17 @@ pub fn Dag.cheapest_plan(self, costs: Costs, mode: Mode = :ordinary, available: 
 
 // The fewest machines that can do the jobs, as a refusal of any fewer.
 fn Dag.need(self, mode: Mode) -> TooFewMachines {
+  claim @is_need(mode, result)
+  claim result.needed
+    == if mode == :strict { @fewest_paths().paths.size } else { @fewest_chains().chains.size }
+  claim every machines: List<List<Int>> {
+    every routes: List<List<Int>> {
+      if @is_plan(mode, machines, routes) { machines.size >= result.needed }
+    }
+  } by {
+    obstacle_holds(self, mode, result, machines, routes)
+  }
+
   match mode {
     :ordinary => {
       cover = @fewest_chains()
