@@ -6,7 +6,7 @@ pub module
 part dag, sorting, network, unordered, cover, paths
 part plan, costs, prices, fleet, routes
 part proofs/sorting, proofs/reach, proofs/weight, proofs/counting
-part proofs/traffic, proofs/machines, proofs/starts, proofs/routes
+part proofs/traffic, proofs/machines, proofs/starts, proofs/routes, proofs/floor
 
 import graph
 import ./proofs/flow { inflow, outflow }

@@ -79,6 +79,24 @@ pub fn Dag.cheapest_plan(self, costs: Costs, mode: Mode = :ordinary, available: 
     }
   }
 
+  // No allowed plan is cheaper, or as cheap with fewer machines, and the evidence passes the check.
+  claim if succeeds {
+    every machines: List<List<Int>> {
+      every routes: List<List<Int>> {
+        if @is_plan(mode, machines, routes)
+            and machines.size <= (available else result.machines.size) {
+          costs.of_plan(machines, routes) > result.total
+            or (costs.of_plan(machines, routes) == result.total
+              and machines.size >= result.machines.size)
+        }
+      }
+    }
+  }
+
+  claim if succeeds {
+    @passes_check(costs, mode, result.prices, available else result.machines.size, result.total)
+  }
+
   // It's only refused if no plan has so few machines, and the number that it asks for is enough.
   claim if fails error {
     available is some(count) and count < error.needed and @is_need(mode, error)
@@ -127,6 +145,9 @@ pub fn Dag.cheapest_plan(self, costs: Costs, mode: Mode = :ordinary, available: 
     panic("the solver's plan has a machine that saves nothing")
   }
 
+  proof obstacle_holds(self, mode, need, machines, routes.listed())
+  proof check_rules_out_cheaper_plans(self, costs, mode, prices, limit, total)
+  proof check_rules_out_cheaper_plans(self, costs, mode, tie_prices, machines.size, total)
   Plan { machines, machine_costs, total, prices, routes }
 }
 
