@@ -3,6 +3,7 @@
 part of chains
 
 pub type Plan {
+  pub readonly job_count: Size,
   // Each machine's jobs. The machines are in ascending order of their first jobs.
   pub readonly machines: List<List<Int>>,
   // What each of those machines pays, and what they all do.
@@ -12,11 +13,12 @@ pub type Plan {
   pub readonly prices: Prices,
   routes: Routes,
 }
+  claim @routes.passing.size == @job_count
 
 // The edges that a job's machine travels to its next job, by their positions in the graph's list.
 // There are none after a machine's last job. Each call takes time in proportion to its answer.
 pub fn Plan.route_after(self, job: Int) -> List<Int> {
-  require 0 <= job < @routes.passing.size
+  require 0 <= job < @job_count
   claim result == @all_routes()[job]
   claim never panics
   claim terminates
@@ -57,6 +59,7 @@ pub spec fn Dag.is_need(self, mode: Mode, need: TooFewMachines) -> Bool {
 pub fn Dag.cheapest_plan(self, costs: Costs, mode: Mode = :ordinary, available: Int? = none) -> Plan
     fails TooFewMachines {
   require costs.fits(self)
+  claim if succeeds { result.job_count == @node_count }
   claim if succeeds {
     @is_plan(mode, result.machines, result.all_routes()) and first_nodes_ascend(result.machines)
   }
@@ -148,7 +151,7 @@ pub fn Dag.cheapest_plan(self, costs: Costs, mode: Mode = :ordinary, available: 
   proof obstacle_holds(self, mode, need, machines, routes.listed())
   proof check_rules_out_cheaper_plans(self, costs, mode, prices, limit, total)
   proof check_rules_out_cheaper_plans(self, costs, mode, tie_prices, machines.size, total)
-  Plan { machines, machine_costs, total, prices, routes }
+  Plan { job_count: @node_count, machines, machine_costs, total, prices, routes }
 }
 
 // The fewest machines that can do the jobs, as a refusal of any fewer.

@@ -140,6 +140,7 @@ fn request(timetable: Timetable) -> (Dag, Costs) {
 fn checked_plan(timetable: Timetable, mode: Mode, available: Int?) -> Plan {
   (dag, costs) = request(timetable)
   plan = dag.cheapest_plan(costs, mode, available)
+  expect plan.job_count == dag.node_count
   expect timetable.sample.reachability().is_cover(plan.machines) and plan.machines.is_sorted()
   expect plan.machine_costs.size == plan.machines.size and plan.total == plan.machine_costs.sum()
   for at, routes in routes_of(plan) {
