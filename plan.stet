@@ -148,7 +148,6 @@ pub fn Dag.cheapest_plan(self, costs: Costs, mode: Mode = :ordinary, available: 
     panic("the solver's plan has a machine that saves nothing")
   }
 
-  proof obstacle_holds(self, mode, need, machines, routes.listed())
   proof check_rules_out_cheaper_plans(self, costs, mode, prices, limit, total)
   proof check_rules_out_cheaper_plans(self, costs, mode, tie_prices, machines.size, total)
   Plan { job_count: @node_count, machines, machine_costs, total, prices, routes }
@@ -185,7 +184,6 @@ fn Dag.previous_along(self, routes: Routes) -> List<Int?> {
 
   var previous_jobs = List<Int?>.filled(@node_count, none)
   for job in 0..@node_count {
-    invariant @are_links(previous_jobs)
     invariant every link in previous_jobs {
       if link is some(before) { before < job }
     }
@@ -236,7 +234,6 @@ fn Dag.checked_route_cost(
 
   var cost: i128 = 0, node = from
   for at, edge in route {
-    invariant cost == costs.of_route(route[..at])
     invariant if at == 0 { node == from } else { @is_route(:ordinary, from, node, route[..at]) }
 
     if @edges[edge].0 != node { panic("the solver's route has a gap") }

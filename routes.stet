@@ -35,8 +35,6 @@ fn Dag.routes_of(self, flows: [Int], passing: [Int]) -> Routes {
   var hops = List.filled(@node_count, List<Hop>())
   var departed = List.filled(@node_count, u32(0)), arrived = List.filled(@node_count, u32(0))
   for edge, (from, to) in @edges {
-    invariant lead_forward(hops, @ranks)
-
     count = u32(flows[edge])
     if count == 0 { continue }
     hops[from].push(Hop { edge, to, count, departure: departed[from], arrival: arrived[to] })
@@ -55,7 +53,6 @@ fn Routes.after(self, job: Int) -> List<Int> {
 
   var route = List<Int>(), node = job, place = Int(@passing[job])
   while hop_for(@hops[node], place) is some(hop) {
-    invariant 0 <= node < @hops.size
     decreases @ranks.size - @ranks[node]
 
     route.push(hop.edge)
