@@ -32,12 +32,4 @@ None.
   node, a cycle. If both ends of that edge are missing, its start is the one that's named. The cycle
   that's reported has no node twice, but needn't be the shortest.
 - A graph may have no nodes, and then every answer is empty.
-- A machine pays the start cost of its first job, the end cost of its last, and each edge that it travels
-  between its jobs, even if another machine pays for that edge too. It travels nowhere before its first
-  job or after its last. Any cost may be zero or negative, and totals are exact.
-- Start and end costs are zero if they're left out. A list of costs of the wrong length panics, even an
-  empty one.
-- Given a number of machines, the plan is the cheapest with at most that many, and has the fewest
-  machines among equally cheap ones. Too few are refused with the number needed and the mode's evidence.
-  A negative number is too few, even for no jobs.
-- A plan's memory is in proportion to the jobs and edges, even if many machines share a long route.
+- A negative number of machines is too few, even for no jobs, so it's refused and doesn't panic.

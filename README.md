@@ -1,7 +1,8 @@
 # chains
 A Stet package that covers an acyclic graph with the fewest chains, and finds the largest set of nodes
 of which none reaches another. If an edge means that one job can follow another on the same machine,
-the chains are a plan for the fewest machines, and the set shows why fewer won't do.
+the chains are a plan for the fewest machines, and the set shows why fewer won't do. Given costs, it
+also finds the cheapest plan.
 
 Add it with `stet add PATH/TO/chains you/chains`. Nodes are numbered from 0, so keep their names in a
 list of your own.
@@ -31,13 +32,90 @@ fn main() {
 | `dag.fewest_chains()` | The fewest `chains` in which each member reaches the next by one or more edges, and as many `unordered` nodes. No chain can hold two of those, so each half shows that the other is best. |
 | `dag.fewest_paths()` | The stricter mode: the fewest `paths` in which each member has an edge to the next. Its `bottleneck` has some `nodes` and all their direct `predecessors`. Only one node can follow each predecessor, so the rest have to start paths, and that's how many paths there are. |
 | `dag.heaviest_unordered(weights)` | The unordered `nodes` with the greatest total `weight`, which is an i128. It takes one Int for each node, and panics on a list of another size. A node whose weight isn't positive is never chosen. |
+| `dag.cheapest_plan(costs, mode, available)` | The cheapest plan, in either mode, with the fewest machines or with at most those available. See below. |
 
 Sets are in ascending order, and chains and paths are in order of their first nodes. Where several
 answers are equally good, the same input always gets the same one, though another version of the
 package may choose differently. demo/main.stet is a longer example, with named jobs.
 
+## The cheapest plan
+```stet
+import you/chains { Costs, Dag }
+
+fn main() {
+  dag = Dag.new(5, [(0, 2), (1, 2), (2, 3), (2, 4)])
+  costs = Costs { edges: [1, 2, 4, 8], starts: [1, 2, 3, 3, 3], ends: [3, 3, 2, 1, 1] }
+
+  plan = dag.cheapest_plan(costs)
+  Console.print("{plan.machines}")  // [[0, 3], [1, 2, 4]]
+  Console.print("{plan.route_after(0)}")  // [0, 2], the edges from job 0 to job 3
+  Console.print("{plan.machine_costs} make {plan.total}")  // [7, 13] make 20
+
+  strict = dag.cheapest_plan(costs, :strict, available: 4)
+  Console.print("{strict.machines} cost {strict.total}")  // [[0, 2, 3], [1], [4]] cost 16
+}
+```
+
+`Costs` has an Int for each edge, in the order that the edges were given. It may have `starts` and
+`ends`, with an Int for each job, and either is zero if it's left out. Any cost may be zero or negative.
+A list of the wrong length panics, even an empty one, and `costs.fits(dag)` tests for that.
+
+Each machine pays the start cost of its first job, the end cost of its last, and every edge that it
+travels in between, even if another machine pays for that edge too. It travels nowhere before its first
+job or after its last. In the `:ordinary` mode, which is the default, it takes one or more edges to its
+next job, and may pass jobs that other machines do. In the `:strict` mode it takes one.
+
+Without `available`, the plan is the cheapest of those with the fewest machines. With it, the plan is the
+cheapest with at most that many, and has the fewest machines among equally cheap ones. If that's too few,
+the call fails with `TooFewMachines`, which has the number `needed`, and as its `evidence` either
+`:unordered(nodes)` or `:bottleneck(bottleneck)`.
+
+| In a plan | What it is |
+|-|-|
+| `machines` | Each machine's jobs, in order of their first jobs. |
+| `route_after(job)` | The edges from that job to its machine's next, by their positions in your list. There are none after a last job. It panics unless `0 <= job < plan.job_count`. |
+| `machine_costs`, `total` | What each machine pays, and the sum. They're i128s, which hold any total exactly. |
+| `prices` | The evidence: a `fee`, and two figures for each job, in `arriving` and `leaving`. These are i128s too. |
+
+A route is only listed when you ask for it, because all of them together can be far larger than the
+graph. 20,000 jobs can send 6,666 machines down the same 6,665 edges.
+
+### Checking that no plan is cheaper
+Let `allowed` be the number of machines that you said were available, or else the number in the plan.
+
+1. Each job is on one machine, there are at most `allowed` machines, each route leads to the next job,
+   and the costs add up to `total`.
+2. `fee` is at least 0.
+3. Each edge costs at least `arriving[to] - leaving[from]`.
+4. In the ordinary mode only, each job's `arriving` is at least its `leaving`.
+5. A job's *share* is `min(arriving, start cost + fee) + min(-leaving, end cost)`. The sum of the shares,
+   less `fee * allowed`, is exactly `total`.
+
+Here's why that's enough. By 3 and 4, any route from job a to job b costs at least
+`arriving[b] - leaving[a]`, so charge `arriving[b]` to b and `-leaving[a]` to a. Charge a machine's first
+job its start cost and the fee, and its last job its end cost. Whatever the plan, each job is then
+charged at least its share. So no plan costs less than the sum of the shares, less one fee for each
+machine, and by 2 that's lowest with all `allowed` of them. Step 5 says that this plan costs just that,
+which a dearer plan can't with any prices.
+
+The first plan above costs (1 + 1 + 4 + 1) + (2 + 2 + 8 + 1) = 20. It has 2 machines, and its fee is 5.
+
+| Job | Start cost | End cost | `arriving` | `leaving` | Share |
+|-|-|-|-|-|-|
+| 0 | 1 | 3 | 6 | -1 | min(6, 6) + min(1, 3) = 7 |
+| 1 | 2 | 3 | 7 | -2 | min(7, 7) + min(2, 3) = 9 |
+| 2 | 3 | 2 | 0 | 0 | min(0, 8) + min(0, 2) = 0 |
+| 3 | 3 | 1 | 4 | -1 | min(4, 8) + min(1, 1) = 5 |
+| 4 | 3 | 1 | 8 | -1 | min(8, 8) + min(1, 1) = 9 |
+
+The four edges have to cost at least 0 + 1, 0 + 2, 4 - 0 and 8 - 0, and they cost 1, 2, 4 and 8. No job's
+`arriving` is below its `leaving`. The shares add up to 30, and 30 - 5 * 2 = 20.
+
+The prices are only about cost. To confirm that fewer machines can't do the jobs at all, use the evidence
+of `fewest_chains` or `fewest_paths`.
+
 ## Speed
-All three searches are flow problems on the graph's own edges. The transitive closure is never built,
+All the searches are flow problems on the graph's own edges. The transitive closure is never built,
 so memory is linear, and nothing is recursive. On bench/main.stet's twelve shapes, with a million
 nodes and up to three million edges, one core took these times, in about 600 MB:
 
@@ -57,16 +135,35 @@ way, and the order of the edges matters. bench/worst.stet has the slowest found 
 | `fewest_chains` | 80,000 | 2.5 | 10 |
 | `heaviest_unordered`, with weights that fall and then rise | 60,000 | 31 | 117 |
 
+`cheapest_plan` took these times on one core, in bench/plans.stet. That tries costs that are positive,
+negative, zero and huge, with the fewest machines and with spare ones.
+
+| Graph | Seconds, in the ordinary mode | In the stricter mode |
+|-|-|-|
+| A timetable of 1,000 trips, with 451,700 edges | 0.3 | 0.2 |
+| 20,000 jobs with about 100,000 edges, in seven shapes, with positive costs | 0.2 to 4 | 0.2 to 4 |
+| The same, with the other costs | 0.6 to 11 | 0.2 to 6 |
+| 20,000 jobs in a path, a grid or a comb | 0.1 to 16 | 0.1 to 0.4 |
+
+The whole benchmark ran in 62 MB. A timetable of 5,000 trips with 11 million edges took 12 s and 1.2 GB,
+and a random graph of 200,000 jobs with a million edges took 15 s and 240 MB.
+
+**Its time grows faster than the graph, and is about quadratic when many machines go a long way.** With
+40,000 jobs, the comb took 54 s, and the path with negative costs and spare machines took 78 s. Its solver
+uses the network simplex method, which isn't guaranteed to be even that quick, though none of 500 drawn
+graphs of up to 20,000 jobs took over 17 s.
+
 ## What's proved
 These hold for every input.
 
-**Every call ends, and none panics,** provided that `heaviest_unordered` gets one weight for each node.
+**Every call but `cheapest_plan` ends, and doesn't panic,** provided that `heaviest_unordered` gets one
+weight for each node, and `route_after` gets a job.
 
 `Dag.new` accepts a graph just when it has no fault, and then the Dag has just the nodes and edges that
 it was given. A refusal names a real fault: the graph's size, or else its first edge to a missing node,
 or else a cycle.
 
-For the three searches:
+For `fewest_chains`, `fewest_paths` and `heaviest_unordered`:
 - Every node is in exactly one chain, no chain is empty, and each member reaches the next. The same
   goes for the paths, where each member has an edge to the next.
 - No member of the unordered set reaches another, and the set has as many nodes as there are chains.
@@ -77,8 +174,21 @@ For the three searches:
   set weighs more. Every member's weight is positive.
 - Sets are in ascending order, and chains and paths are in order of their first nodes.
 
-Each search also checks the flow solver's answer at run time, and the proof that the answer is right
+Each of those also checks the flow solver's answer at run time, and the proof that the answer is right
 goes by way of those checks. It's proved too that they never fail.
+
+For `cheapest_plan`, it's proved that:
+- No allowed plan costs less than a total that passes the check above, whoever made the prices.
+- It's only refused when fewer machines are available than any plan has. The number needed is that of
+  `fewest_chains` or `fewest_paths`, and the evidence is of the mode's kind, and shows that number.
+
+**These rules are checked on every call,** which panics if the solver's answer breaks one. It's proved that
+any plan that's returned keeps them:
+- Every job is on exactly one machine, and the machines are in order of their first jobs. Each route leads
+  from its job to the next, by one edge in the stricter mode, and there's none after a last job.
+- Each machine's cost, and the total, are exactly what's paid.
+- It has no more machines than are available. If that's left out, no plan has fewer.
+- No allowed plan is cheaper, or as cheap with fewer machines, and its prices pass the check.
 
 ## Where the proofs stop
 - They don't say how long a call takes, or how much memory it needs. A call that runs out of memory
@@ -90,11 +200,16 @@ goes by way of those checks. It's proved too that they never fail.
   `must not panic`. Use `must only panic explicitly` there, with that claim on the function that calls.
 
 ## What's only tested
+- **That `cheapest_plan` ends, and returns a plan** when there are enough machines. Its solver isn't
+  proved, so a bug there would be a panic or a hang, though never a wrong plan.
 - **Speed.** The scripts in test/ run graphs of up to a million nodes, with their nodes and edges in
   regular and in random orders, and with equal and unequal weights. They're there to catch a change to
-  quadratic time on those shapes, and wouldn't notice a slowdown of a few times. Memory, and the times
-  under Speed, were measured by hand. No search has been run on a graph that's near the limit of 2^29.
+  quadratic time on those shapes, and wouldn't notice a slowdown of a few times. Plans are run on 1,000
+  trips and on 20,000 jobs, within 90 s and 150 MB each. Other memory, and the times under Speed, were
+  measured by hand. No search has been run on a graph that's near the limit of 2^29.
 - **That the claims mean what the spec does.** The answers are compared with exhaustive searches on all
   graphs of up to five nodes (four with weights) and on random ones, with another solver on weighted
-  graphs of up to 120 nodes, and with known answers on the large graphs.
+  graphs of up to 120 nodes, and with known answers on the large graphs. Plans are compared with
+  exhaustive searches on up to nine jobs, for every number of machines, and with another solver on the
+  timetable. The tests have their own copy of the check above.
 - That the two limits are 2^29, and the wording of a refusal.

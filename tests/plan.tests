@@ -115,6 +115,18 @@ test "a negative number of machines is too few, even for no jobs" {
   expect refusal(Dag.new(0, []), Costs { edges: [] }, each(Mode.all), available).needed == 0
 }
 
+test "README's example, with the figures that it checks" {
+  dag = Dag.new(5, crossing)
+  costs = Costs { edges: [1, 2, 4, 8], starts: [1, 2, 3, 3, 3], ends: [3, 3, 2, 1, 1] }
+  plan = dag.cheapest_plan(costs)
+  expect plan.machines == [[0, 3], [1, 2, 4]] and plan.route_after(0) == [0, 2]
+  expect plan.machine_costs == [7, 13] and plan.total == 20
+  expect plan.prices == Prices { arriving: [6, 7, 0, 4, 8], leaving: [-1, -2, 0, -1, -1], fee: 5 }
+
+  strict = dag.cheapest_plan(costs, :strict, available: 4)
+  expect strict.machines == [[0, 2, 3], [1], [4]] and strict.total == 16
+}
+
 fn panics(costs: Costs) -> Bool {
   dag = Dag.new(2, [(0, 1)])
   _ = tasks.isolated(() => dag.cheapest_plan(costs)) catch tasks.StopReport(_) { return true }
