@@ -156,8 +156,8 @@ graphs of up to 20,000 jobs took over 17 s.
 ## What's proved
 These hold for every input.
 
-**Every call but `cheapest_plan` ends, and doesn't panic,** provided that `heaviest_unordered` gets one
-weight for each node, and `route_after` gets a job.
+**`Dag.new`, `fewest_chains`, `fewest_paths`, `heaviest_unordered` and `route_after` always end, and never
+panic,** provided that `heaviest_unordered` gets one weight for each node, and `route_after` gets a job.
 
 `Dag.new` accepts a graph just when it has no fault, and then the Dag has just the nodes and edges that
 it was given. A refusal names a real fault: the graph's size, or else its first edge to a missing node,
@@ -198,6 +198,7 @@ any plan that's returned keeps them:
   the items that it was given.
 - A caller's `claim never panics` can rely on them, but Stet refuses these calls under the caller's
   `must not panic`. Use `must only panic explicitly` there, with that claim on the function that calls.
+  That claim can't cover a call of `cheapest_plan`.
 
 ## What's only tested
 - **That `cheapest_plan` ends, and returns a plan** when there are enough machines. Its solver isn't
