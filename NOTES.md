@@ -1,7 +1,10 @@
 # Notes
 
 ## Open questions about the spec
-None.
+- **Should a current plan with too many machines ever be kept?** The ticket says to keep it unless the
+  other plan is cheaper, but rule 9 limits the machines, and the ticket doesn't lift that. So for now it
+  isn't kept if it has more than are available, or more than the fewest when no number is given, even if
+  the answer then costs more. To have it considered, give its number of machines as available.
 
 ## Rules that must always hold
 1. Every job is on exactly one machine: each node lies in exactly one chain.
@@ -18,6 +21,9 @@ None.
 8. In a plan, every job is on exactly one machine, every route really leads from one job to the next,
    and the stated costs are exactly what those machines pay.
 9. A plan never uses more machines than I have. If I don't say how many, it uses the fewest possible.
+10. When I'm told that my current plan was kept, each machine has just the jobs that I gave it, in the
+    order that I gave them.
+11. When I'm told that it wasn't, I get just the plan that I'd have got without giving one.
 
 ## Other rules
 - The stricter mode's evidence is a bottleneck: some nodes that have too few direct predecessors to go
@@ -33,3 +39,8 @@ None.
   that's reported has no node twice, but needn't be the shortest.
 - A graph may have no nodes, and then every answer is empty.
 - A negative number of machines is too few, even for no jobs, so it's refused and doesn't panic.
+- In the stricter mode, a current plan that rule 9 allows is kept unless the plan that I'd otherwise get is
+  cheaper. That comes before the rule that a tie goes to the fewest machines.
+- A current plan is costed by this request's costs. Between two jobs it takes the cheapest edge, and of
+  equally cheap ones the earliest. Its machines may come in any order, and one with no jobs is ignored.
+- A current plan that's out of date is no error, and just isn't kept.
