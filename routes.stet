@@ -45,6 +45,16 @@ fn Dag.routes_of(self, flows: [Int], passing: [Int]) -> Routes {
   Routes { hops, passing: passing.map(count => u32(count)), ranks: proof_only(@ranks) }
 }
 
+// Makes routes that pass no node, from the one edge that follows each job, if any does.
+fn Dag.routes_by(self, edges: [Int?]) -> Routes {
+  hops = List<List<Hop>>.filled_by(@node_count, job => {
+    edge = edges[job] else return []
+    [Hop { edge, to: @edges[edge].1, count: 1, departure: 0, arrival: 0 }]
+  })
+
+  Routes { hops, passing: List.filled(@node_count, u32(0)), ranks: proof_only(@ranks) }
+}
+
 // The edges from a job to its machine's next one, which are none if it's that machine's last.
 fn Routes.after(self, job: Int) -> List<Int> {
   require 0 <= job < @passing.size
