@@ -143,16 +143,21 @@ test "a list of costs of the wrong length panics" {
   expect panics(Costs { edges: [1], starts: wrong }) and panics(Costs { edges: [1], ends: wrong })
 }
 
-fn request(timetable: Timetable) -> (Dag, Costs) {
+pub fn request(timetable: Timetable) -> (Dag, Costs) {
   Timetable { sample, edge_costs, starts, ends } = timetable
   (Dag.new(sample.node_count, sample.edges), Costs { edges: edge_costs, starts, ends })
 }
 
-// Checks the plan's jobs, routes, costs and evidence against the timetable.
 fn checked_plan(timetable: Timetable, mode: Mode, available: Int?) -> Plan {
   (dag, costs) = request(timetable)
   plan = dag.cheapest_plan(costs, mode, available)
-  expect plan.job_count == dag.node_count
+  check_plan(timetable, mode, available, plan)
+  plan
+}
+
+// Checks the plan's jobs, routes, costs and evidence against the timetable.
+pub fn check_plan(timetable: Timetable, mode: Mode, available: Int?, plan: Plan) {
+  expect plan.job_count == timetable.sample.node_count
   expect timetable.sample.reachability().is_cover(plan.machines) and plan.machines.is_sorted()
   expect plan.machine_costs.size == plan.machines.size and plan.total == plan.machine_costs.sum()
   for at, routes in routes_of(plan) {
@@ -169,7 +174,6 @@ fn checked_plan(timetable: Timetable, mode: Mode, available: Int?) -> Plan {
     allowed,
     plan.total,
   )
-  plan
 }
 
 fn check_refusal(timetable: Timetable, mode: Mode, available: Int, needed: Int) {

@@ -102,6 +102,43 @@ pub fn Timetable.machine_cost(self, is_strict: Bool, jobs: [Int], routes: [List<
   none
 }
 
+// A current plan as it would come back if it were kept, with the route after each job.
+pub data Roster { machines: List<List<Int>>, routes: List<List<Int>>, total: i128 }
+
+// Costs a current plan, or returns none if it's out of date.
+pub fn Timetable.roster(self, current: [List<Int>]) -> Roster? {
+  machines = current.filter(jobs => not jobs.is_empty()).sorted()
+  if not @sample.direct().is_cover(machines) { return none }
+
+  var routes = List.filled(@sample.node_count, List<Int>()), total: i128 = 0
+  for jobs in machines {
+    for at in 1..jobs.size {
+      edges = List
+        .filled_by(@edge_costs.size, edge => edge)
+        .filter(edge => @sample.edges[edge] == (jobs[at - 1], jobs[at]))
+      routes[jobs[at - 1]] = [edges.sorted_by(edge => (@edge_costs[edge], edge))[0]]
+    }
+
+    total += @machine_cost(true, jobs, jobs.map(job => copy routes[job])) else panic("it's a cover")
+  }
+
+  Roster { machines, routes, total }
+}
+
+// Every plan in the stricter mode. Each edge is taken or left.
+pub fn strict_plans(sample: Sample) -> List<List<List<Int>>> {
+  var plans = [List.filled_by(sample.node_count, job => List.filled(1, job))].list()
+  for (from, to) in Set.of(sample.edges) {
+    plans.append(plans.filter_map(machines => {
+      before = try machines.first_where(jobs => jobs.last() == from)
+      after = try machines.first_where(jobs => jobs.first() == to)
+      machines.filter(jobs => jobs != before and jobs != after) + [before + after]
+    }))
+  }
+
+  plans
+}
+
 pub data Figures { arriving: List<i128>, leaving: List<i128>, fee: i128 }
 
 // The check in README.md, step by step.

@@ -1,4 +1,8 @@
 import chains { Costs, Dag, Plan, TooFewMachines }
+import random
+import ./model
+import ./plan { check_plan, request }
+import ./plan_model { Spread, Timetable }
 
 fn routes_of(plan: Plan) -> List<List<Int>> {
   List.filled_by(plan.job_count, job => plan.route_after(job))
@@ -129,4 +133,62 @@ test "a saving of 1 counts, in a total that's too large for an Int" {
   costs = Costs { edges: [most, most, most - 1, most] }
   expect replaced(dag, costs, [[0, 2], [1, 3]]).total == 18446744073709551613
   expect kept(dag, costs, [[0, 3], [1, 2]]).total == 18446744073709551613
+}
+
+// `totals` has the least that a plan costs with each number of machines.
+fn check_revision(timetable: Timetable, totals: [i128?], current: [List<Int>], available: Int?) {
+  (dag, costs) = request(timetable)
+  allowed = available else fewest_machines(totals)
+  least = totals.first_items(allowed + 1).filter_map(total => total).min() else panic("enough")
+  if timetable.roster(current) is some(roster)
+      and roster.machines.size <= allowed
+      and roster.total <= least {
+    plan = kept(dag, costs, current, available)
+    expect plan.machines == roster.machines and routes_of(plan) == roster.routes
+    check_plan(timetable, :strict, available, plan)
+  } else {
+    _ = replaced(dag, costs, current, available)
+  }
+}
+
+fn fewest_machines(totals: [i128?]) -> Int {
+  totals.find_where(total => total is not none) else panic("each job can have a machine")
+}
+
+// Moves, repeats, drops or adds a job, which usually leaves the plan out of date.
+fn damage(edit rng: random.Rng, edit machines: List<List<Int>>, job_count: Int) {
+  edit jobs = machines[rng.below(machines.size)]
+  if not jobs.is_empty() and rng.below(2) == 0 { _ = jobs.remove(rng.below(jobs.size)) }
+  if rng.below(3) > 0 {
+    jobs.insert(rng.between(0, jobs.size), rng.between(-1, job_count))
+  }
+}
+
+// Gives each possible plan as the current one, in a random order, and then a damaged copy of it.
+fn check_every_current_plan(edit rng: random.Rng, timetable: Timetable) {
+  totals = timetable.least_totals(true)
+  for machines in plan_model.strict_plans(timetable.sample) {
+    var current = machines + [List<Int>()]
+    rng.shuffle(edit current)
+    available = rng.between(fewest_machines(totals), totals.size)
+    check_revision(timetable, totals, current, none)
+    check_revision(timetable, totals, current, available)
+
+    damage(edit rng, edit current, timetable.sample.node_count)
+    check_revision(timetable, totals, current, available)
+  }
+}
+
+test "every current plan for every graph of up to four jobs, against the model" {
+  var rng = random.new(2)
+  spread = each(Spread.all)
+  for sample in model.all_samples(each(0..=4)) {
+    check_every_current_plan(edit rng, plan_model.random_timetable(edit rng, sample, spread))
+  }
+}
+
+test "every current plan for small random graphs, against the model" (seed: u32, spread: Spread) {
+  var rng = random.new(seed)
+  sample = model.random_sample(edit rng, 7)
+  check_every_current_plan(edit rng, plan_model.random_timetable(edit rng, sample, spread))
 }
