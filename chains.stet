@@ -6,7 +6,7 @@ pub module
 part dag, sorting, network, unordered, cover, paths
 part plan, costs, prices, fleet, routes, revision
 part proofs/sorting, proofs/reach, proofs/weight, proofs/counting
-part proofs/traffic, proofs/machines, proofs/starts, proofs/routes, proofs/floor
+part proofs/traffic, proofs/machines, proofs/starts, proofs/routes, proofs/floor, proofs/partition
 
 import graph
 import ./proofs/flow { inflow, outflow }

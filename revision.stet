@@ -5,6 +5,18 @@ part of chains
 // The plan to use from now on, and whether it's the current one.
 pub data Revision { plan: Plan, is_kept: Bool }
 
+// The machines that have any jobs.
+pub spec fn busy(machines: [List<Int>]) -> [List<Int>] {
+  machines.filter(jobs => not jobs.is_empty())
+}
+
+// Whether each machine's cost, and the total, are what's paid.
+pub spec fn Plan.has_exact_costs(self, costs: Costs) -> Bool {
+  @total == costs.of_plan(@machines, @all_routes())
+    and @machine_costs.size == @machines.size
+    and every at, jobs in @machines { @machine_costs[at] == costs.of_machine(jobs, @all_routes()) }
+}
+
 // Finds the cheapest plan in the stricter mode, but keeps the `current` one if that's as cheap.
 // It's given as each machine's jobs, with the machines in any order, and one with no jobs is
 // ignored.
@@ -18,11 +30,54 @@ pub fn Dag.revised_plan(
 ) -> Revision fails TooFewMachines {
   require costs.fits(self)
 
+  // The answer is just the current plan, or else just the one that there would be without it.
+  claim if succeeds and result.is_kept { is_permutation(result.plan.machines, busy(current)) }
+  claim if succeeds and not result.is_kept {
+    identical(result.plan, @cheapest_plan(costs, :strict, available))
+  }
+
+  // Either way it's a real plan, at its stated costs.
+  claim if succeeds {
+    result.plan.job_count == @node_count
+      and @is_plan(:strict, result.plan.machines, result.plan.all_routes())
+      and first_nodes_ascend(result.plan.machines)
+      and result.plan.has_exact_costs(costs)
+  }
+
+  // Keeping a plan never costs money, or takes a machine that isn't allowed.
+  claim if succeeds {
+    result.plan.total == @cheapest_plan(costs, :strict, available).total
+  }
+
+  claim if succeeds and available is some(count) { result.plan.machines.size <= count }
+  claim if succeeds and available is none {
+    result.plan.machines.size == @cheapest_plan(costs, :strict).machines.size
+  }
+
+  claim if succeeds {
+    @passes_check(
+      costs,
+      :strict,
+      result.plan.prices,
+      available else result.plan.machines.size,
+      result.plan.total,
+    )
+  }
+
+  // It's only refused when too few machines are available.
+  claim if fails error {
+    available is some(count)
+      and count < error.needed
+      and error.needed == @fewest_paths().paths.size
+      and @is_need(:strict, error)
+  }
+
   cheapest = @cheapest_plan(costs, :strict, available)
   var machines = current.filter(jobs => not jobs.is_empty())
   machines.sort_by_int(jobs => jobs[0])
   if machines.size <= (available else cheapest.machines.size)
       and @direct_routes(costs, machines) is some(routes) {
+    proof sorted_partition_ascends(self, machines)
     machine_costs = machines.map(jobs => @checked_cost(costs, :strict, jobs, routes))
     total = machine_costs.sum()
     if total <= cheapest.total {
@@ -37,6 +92,12 @@ pub fn Dag.revised_plan(
 
 // Takes each machine from job to job by the cheapest edges. Returns none if they're out of date.
 fn Dag.direct_routes(self, costs: Costs, machines: [List<Int>]) -> Routes? {
+  require costs.fits(self)
+  proved require every jobs in machines { not jobs.is_empty() }
+  claim if result is some(routes) {
+    @is_partition(machines) and routes.passing.size == @node_count
+  }
+
   if not @has_each_job_once(machines) { return none }
   next_jobs = @next_jobs(machines)
   edges = @cheapest_edges(costs, next_jobs)
@@ -48,9 +109,18 @@ fn Dag.direct_routes(self, costs: Costs, machines: [List<Int>]) -> Routes? {
 }
 
 fn Dag.has_each_job_once(self, machines: [List<Int>]) -> Bool {
+  proved require every jobs in machines { not jobs.is_empty() }
+  claim result == @is_partition(machines)
+
   var counts = List.filled(@node_count, 0)
-  for jobs in machines {
-    for job in jobs {
+  for done, jobs in machines {
+    invariant every job, count in counts { count == appearances(machines[..done], job) }
+
+    for at, job in jobs {
+      invariant every other, count in counts {
+        count == appearances(machines[..done], other) + jobs[..at].count_of(other)
+      }
+
       if not (0 <= job < @node_count) { return false }
       counts[job] += 1
     }
@@ -71,6 +141,11 @@ fn Dag.next_jobs(self, machines: [List<Int>]) -> List<Int?> {
 
 // The earliest of the cheapest edges from each job to its next, if there's any such edge.
 fn Dag.cheapest_edges(self, costs: Costs, next_jobs: [Int?]) -> List<Int?> {
+  claim result.size == @node_count
+  claim every job, chosen in result {
+    if chosen is some(edge) { 0 <= edge < @edges.size and @edges[edge].0 == job }
+  }
+
   var chosen = List<Int?>.filled(@node_count, none)
   for edge, (from, to) in @edges {
     if next_jobs[from] != to { continue }

@@ -47,6 +47,13 @@ fn Dag.routes_of(self, flows: [Int], passing: [Int]) -> Routes {
 
 // Makes routes that pass no node, from the one edge that follows each job, if any does.
 fn Dag.routes_by(self, edges: [Int?]) -> Routes {
+  proved require edges.size == @node_count
+  proved require every job, chosen in edges {
+    if chosen is some(edge) { 0 <= edge < @edges.size and @edges[edge].0 == job }
+  }
+
+  claim result.passing.size == @node_count
+
   hops = List<List<Hop>>.filled_by(@node_count, job => {
     edge = edges[job] else return []
     [Hop { edge, to: @edges[edge].1, count: 1, departure: 0, arrival: 0 }]
