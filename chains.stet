@@ -6,7 +6,13 @@ pub module
 part dag, sorting, network, unordered, cover, paths
 part plan, costs, prices, fleet, routes, revision
 part proofs/sorting, proofs/reach, proofs/weight, proofs/counting
-part proofs/traffic, proofs/machines, proofs/starts, proofs/routes, proofs/floor, proofs/partition
+part proofs/traffic
+part proofs/machines
+part proofs/starts
+part proofs/routes
+part proofs/floor
+part proofs/partition
+part proofs/revision
 
 import graph
 import ./proofs/flow { inflow, outflow }

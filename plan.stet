@@ -139,6 +139,8 @@ pub fn Dag.cheapest_plan(self, costs: Costs, mode: Mode = :ordinary, available: 
     total += cost
   }
 
+  // If no number was given, the plan has just as many machines as the limit.
+  proof obstacle_holds(self, mode, need, machines, routes.listed())
   if total != @checked_floor(costs, mode, prices, limit) {
     panic("the solver's plan isn't the cheapest")
   }

@@ -53,6 +53,9 @@ fn Dag.routes_by(self, edges: [Int?]) -> Routes {
   }
 
   claim result.passing.size == @node_count
+  claim every job, route in result.listed() {
+    if edges[job] is some(edge) { route == [edge] } else { route.is_empty() }
+  }
 
   hops = List<List<Hop>>.filled_by(@node_count, job => {
     edge = edges[job] else return []
@@ -65,11 +68,13 @@ fn Dag.routes_by(self, edges: [Int?]) -> Routes {
 // The edges from a job to its machine's next one, which are none if it's that machine's last.
 fn Routes.after(self, job: Int) -> List<Int> {
   require 0 <= job < @passing.size
+  claim result == @onward(job, @passing[job])
   claim never panics
   claim terminates
 
   var route = List<Int>(), node = job, place = Int(@passing[job])
   while hop_for(@hops[node], place) is some(hop) {
+    invariant 0 <= place < 1 << 33 and route + @onward(node, place) == @onward(job, @passing[job])
     decreases @ranks.size - @ranks[node]
 
     route.push(hop.edge)
@@ -81,12 +86,26 @@ fn Routes.after(self, job: Int) -> List<Int> {
   route
 }
 
+// The edges that the machine at a place in a node's queue takes to its next job.
+spec fn Routes.onward(self, node: Int, place: Int) -> [Int] {
+  opaque
+
+  require 0 <= node < @passing.size, 0 <= place < 1 << 33
+  decreases @ranks.size - @ranks[node]
+
+  hop = hop_for(@hops[node], place) else return []
+  next_place = place + hop.arrival - hop.departure
+  if next_place == @passing[hop.to] { [hop.edge] } else { [hop.edge] + @onward(hop.to, next_place) }
+}
+
 // The route after each job.
 spec fn Routes.listed(self) -> [List<Int>] {
-  claim result.size == @passing.size
-  claim every job, route in result { route == @after(job) }
+  opaque
 
-  range_list(0, @passing.size).map(job => @after(job))
+  claim result.size == @passing.size
+  claim every job, route in result { route == @onward(job, @passing[job]) }
+
+  range_list(0, @passing.size).map(job => @onward(job, @passing[job]))
 }
 
 fn hop_for(hops: [Hop], place: Int) -> Hop? {

@@ -19,3 +19,12 @@ proof fn sorted_partition_ascends(dag: Dag, sequences: [List<Int>]) {
     sequences_share_no_node(dag, sequences, at - 1, at)
   }
 }
+
+proof fn sequence_repeats_no_node(dag: Dag, sequences: [List<Int>], at: Int) {
+  require dag.is_partition(sequences), 0 <= at < sequences.size
+  claim sequences[at].all_distinct(node => node)
+
+  prove every node in sequences[at] { sequences[at].count_of(node) <= 1 } by {
+    sum_without(sequences, at, sequence => sequence.count_of(node))
+  }
+}
