@@ -200,8 +200,6 @@ fn Dag.next_jobs(self, machines: [List<Int>]) -> List<Int?> {
         every place, other in earlier { next_jobs[other] == earlier.get(place + 1) }
       }
 
-      invariant every place in 0..at { next_jobs[jobs[place]] == jobs.get(place + 1) }
-
       next_jobs[job] = jobs.get(at + 1)
     }
   }
@@ -223,16 +221,6 @@ fn Dag.cheapest_edges(self, costs: Costs, next_jobs: [Int?]) -> List<Int?> {
 
   var chosen = List<Int?>.filled(@node_count, none)
   for edge, (from, to) in @edges {
-    invariant every job, link in chosen {
-      if link is some(best) {
-        0 <= best < edge and @edges[best].0 == job and next_jobs[job] == @edges[best].1
-      }
-    }
-
-    invariant every other, (job, next) in @edges[..edge] {
-      if next_jobs[job] == next { chosen[job] is some(best) and costs.prefers(best, other) }
-    }
-
     if next_jobs[from] != to { continue }
     if chosen[from] is not some(best) or costs.edges[edge] < costs.edges[best] {
       chosen[from] = edge

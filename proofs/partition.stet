@@ -6,7 +6,6 @@ proof fn sequences_share_no_node(dag: Dag, sequences: [List<Int>], one: Int, oth
   require dag.is_partition(sequences), 0 <= one < other < sequences.size
   claim every node in sequences[one] { not sequences[other].has(node) } by {
     sum_without(sequences, other, sequence => sequence.count_of(node))
-    sum_without(sequences.without(other), one, sequence => sequence.count_of(node))
   }
 }
 

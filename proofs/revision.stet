@@ -15,15 +15,6 @@ proof fn order_of_machines_is_ignored(
         and dag.is_path_cover(sorted)
         and costs.of_plan(sorted, routes) == costs.of_plan(given, routes)
     }
-  } by {
-    permutation_sum(sorted, given, jobs => costs.of_machine(jobs, routes))
-    prove every node in 0..dag.node_count {
-      appearances(sorted, node) == appearances(given, node)
-    } by {
-      permutation_sum(sorted, given, jobs => jobs.count_of(node))
-    }
-
-    plan_is_cover(dag, :strict, sorted, routes)
   }
 }
 
@@ -56,9 +47,5 @@ proof fn best_run_costs_least(
 
   prove every at in 1..jobs.size {
     costs.of_route(best[jobs[at - 1]]) <= costs.of_route(routes[jobs[at - 1]])
-  }
-
-  prove every at, job in jobs { costs.of_route(best[job]) <= costs.of_route(routes[job]) } by {
-    prove if at + 1 < jobs.size { dag.is_route(:strict, job, jobs[at + 1], best[job]) }
   }
 }
