@@ -33,6 +33,7 @@ fn main() {
 | `dag.fewest_paths()` | The stricter mode: the fewest `paths` in which each member has an edge to the next. Its `bottleneck` has some `nodes` and all their direct `predecessors`. Only one node can follow each predecessor, so the rest have to start paths, and that's how many paths there are. |
 | `dag.heaviest_unordered(weights)` | The unordered `nodes` with the greatest total `weight`, which is an i128. It takes one Int for each node, and panics on a list of another size. A node whose weight isn't positive is never chosen. |
 | `dag.cheapest_plan(costs, mode, available)` | The cheapest plan, in either mode, with the fewest machines or with at most those available. See below. |
+| `dag.revised_plan(costs, current, available)` | The cheapest `plan` in the stricter mode, which is your current one unless a change saves money, and whether that `is_kept`. See below. |
 
 Sets are in ascending order, and chains and paths are in order of their first nodes. Where several
 answers are equally good, the same input always gets the same one, though another version of the
@@ -114,6 +115,39 @@ The four edges have to cost at least 0 + 1, 0 + 2, 4 - 0 and 8 - 0, and they cos
 The prices are only about cost. To confirm that fewer machines can't do the jobs at all, use the evidence
 of `fewest_chains` or `fewest_paths`.
 
+## Keeping your current plan
+A small change to the input can give a quite different plan at the same cost. To avoid that in the stricter
+mode, call `revised_plan` with your current plan, as each machine's jobs in order.
+
+```stet
+import you/chains { Costs, Dag }
+
+fn main() {
+  dag = Dag.new(4, [(0, 2), (0, 3), (1, 2), (1, 3)])
+  current: List<List<Int>> = [[1, 3], [0, 2]]
+
+  same = dag.revised_plan(Costs { edges: [1, 1, 1, 1] }, current)
+  Console.print("{same.is_kept}: {same.plan.machines}")  // true: [[0, 2], [1, 3]]
+
+  // The current plan would now cost 11, and this one costs 4.
+  better = dag.revised_plan(Costs { edges: [1, 2, 2, 10] }, current, available: 2)
+  Console.print("{better.is_kept}: {better.plan.machines}")  // false: [[0, 3], [1, 2]]
+}
+```
+
+The machines may come in any order, and one with no jobs is ignored. Your plan is costed by this call's
+costs. Between two jobs it takes the cheapest edge, and of equally cheap ones the earliest in your list.
+It's kept, even over an equally cheap plan with fewer machines, unless one of these is so:
+- The plan from `cheapest_plan(costs, :strict, available)` is cheaper.
+- It's out of date: it leaves out a job, has one twice, names one that isn't in the graph, or has no edge
+  from some job to the next. That's no error.
+- **It has too many machines:** more than are `available`, or more than the fewest if you leave that out.
+  It's then replaced even if the new plan costs more, so give `available` if you run spare machines.
+
+In those cases you get just the plan that `cheapest_plan` gives. A kept plan has the same form, with its
+machines in order of their first jobs, and prices that pass the check. Too few machines, and a list of
+costs of the wrong length, are treated as they are by `cheapest_plan`.
+
 ## Speed
 All the searches are flow problems on the graph's own edges. The transitive closure is never built,
 so memory is linear, and nothing is recursive. On bench/main.stet's twelve shapes, with a million
@@ -153,6 +187,9 @@ and a random graph of 200,000 jobs with a million edges took 15 s and 240 MB.
 uses the network simplex method, which isn't guaranteed to be even that quick, though none of 500 drawn
 graphs of up to 20,000 jobs took over 17 s.
 
+`revised_plan` calls `cheapest_plan`, and then sorts your machines and makes one pass over the edges. That
+added at most 3% to the time, on timetables of 300 to 5,000 trips and on graphs of up to 200,000 jobs.
+
 ## What's proved
 These hold for every input.
 
@@ -190,6 +227,15 @@ any plan that's returned keeps them:
 - It has no more machines than are available. If that's left out, no plan has fewer.
 - No allowed plan is cheaper, or as cheap with fewer machines, and its prices pass the check.
 
+For `revised_plan`, which relies on those checks, it's proved of any answer that:
+- If your plan was kept, the machines are just those of yours that have jobs, each with its jobs in your
+  order. Each edge is the earliest of the cheapest between its two jobs.
+- If it wasn't, the plan is the one from `cheapest_plan`, in every part.
+- Your plan is kept whenever it's up to date, within the number of machines allowed, and no dearer.
+- Either way, the total is that of `cheapest_plan`, and the plan keeps the four rules above, except that a
+  kept plan may have more machines than an equally cheap one, up to the number available.
+- It's only refused when too few machines are available, with the number needed and a bottleneck.
+
 ## Where the proofs stop
 - They don't say how long a call takes, or how much memory it needs. A call that runs out of memory
   gets no answer, and one that's proved to end may still be very slow (see Speed).
@@ -198,19 +244,22 @@ any plan that's returned keeps them:
   the items that it was given.
 - A caller's `claim never panics` can rely on them, but Stet refuses these calls under the caller's
   `must not panic`. Use `must only panic explicitly` there, with that claim on the function that calls.
-  That claim can't cover a call of `cheapest_plan`.
+  That claim can't cover a call of `cheapest_plan` or `revised_plan`.
 
 ## What's only tested
-- **That `cheapest_plan` ends, and returns a plan** when there are enough machines. Its solver isn't
-  proved, so a bug there would be a panic or a hang, though never a wrong plan.
+- **That `cheapest_plan` and `revised_plan` end, and return a plan** when there are enough machines, even
+  for a current plan that's out of date. Their solver isn't proved, so a bug there would be a panic or a
+  hang, though never a wrong plan.
 - **Speed.** The scripts in test/ run graphs of up to a million nodes, with their nodes and edges in
   regular and in random orders, and with equal and unequal weights. They're there to catch a change to
   quadratic time on those shapes, and wouldn't notice a slowdown of a few times. Plans are run on 1,000
-  trips and on 20,000 jobs, within 90 s and 150 MB each. Other memory, and the times under Speed, were
-  measured by hand. No search has been run on a graph that's near the limit of 2^29.
+  trips and on 20,000 jobs, within 90 s and 150 MB each. A revision may take a second more than three
+  times as long as the plan alone. Other memory, and the times under Speed, were measured by hand.
+  No search has been run on a graph that's near the limit of 2^29.
 - **That the claims mean what the spec does.** The answers are compared with exhaustive searches on all
   graphs of up to five nodes (four with weights) and on random ones, with another solver on weighted
   graphs of up to 120 nodes, and with known answers on the large graphs. Plans are compared with
   exhaustive searches on up to nine jobs, for every number of machines, and with another solver on the
-  timetable. The tests have their own copy of the check above.
+  timetable. The tests have their own copy of the check above. Revisions are compared with a model, for
+  every possible current plan on drawn graphs of up to seven jobs, and for damaged copies of those.
 - That the two limits are 2^29, and the wording of a refusal.

@@ -135,6 +135,15 @@ test "a saving of 1 counts, in a total that's too large for an Int" {
   expect kept(dag, costs, [[0, 3], [1, 2]]).total == 18446744073709551613
 }
 
+test "README's example" {
+  dag = Dag.new(4, square)
+  current: List<List<Int>> = [[1, 3], [0, 2]]
+  expect kept(dag, Costs { edges: [1, 1, 1, 1] }, current).machines == [[0, 2], [1, 3]]
+
+  better = replaced(dag, Costs { edges: [1, 2, 2, 10] }, current, available: 2)
+  expect better.machines == [[0, 3], [1, 2]] and better.total == 4
+}
+
 // `totals` has the least that a plan costs with each number of machines.
 fn check_revision(timetable: Timetable, totals: [i128?], current: [List<Int>], available: Int?) {
   (dag, costs) = request(timetable)
