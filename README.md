@@ -211,30 +211,27 @@ For `fewest_chains`, `fewest_paths` and `heaviest_unordered`:
   set weighs more. Every member's weight is positive.
 - Sets are in ascending order, and chains and paths are in order of their first nodes.
 
-Each of those also checks the flow solver's answer at run time, and the proof that the answer is right
-goes by way of those checks. It's proved too that they never fail.
+For `cheapest_plan` and `revised_plan`:
+- A request is only refused when too few machines are available for any plan. The refusal gives the fewest
+  that would do, and shows why by an unordered set, or in the stricter mode by a bottleneck.
+- If a plan passes the check under "Checking that no plan is cheaper", then no allowed plan is cheaper,
+  whoever made the prices.
 
-For `cheapest_plan`, it's proved that:
-- No allowed plan costs less than a total that passes the check above, whoever made the prices.
-- It's only refused when fewer machines are available than any plan has. The number needed is that of
-  `fewest_chains` or `fewest_paths`, and the evidence is of the mode's kind, and shows that number.
-
-**These rules are checked on every call,** which panics if the solver's answer breaks one. It's proved that
-any plan that's returned keeps them:
+**`cheapest_plan` checks the next four rules on every call,** and panics if its solver has broken one. So
+it's proved that any plan you get keeps them, but not that you get a plan:
 - Every job is on exactly one machine, and the machines are in order of their first jobs. Each route leads
   from its job to the next, by one edge in the stricter mode, and there's none after a last job.
 - Each machine's cost, and the total, are exactly what's paid.
 - It has no more machines than are available. If that's left out, no plan has fewer.
 - No allowed plan is cheaper, or as cheap with fewer machines, and its prices pass the check.
 
-For `revised_plan`, which relies on those checks, it's proved of any answer that:
+`revised_plan` makes the same checks. Whenever it returns a plan:
 - If your plan was kept, the machines are just those of yours that have jobs, each with its jobs in your
   order. Each edge is the earliest of the cheapest between its two jobs.
 - If it wasn't, the plan is the one from `cheapest_plan`, in every part.
 - Your plan is kept whenever it's up to date, within the number of machines allowed, and no dearer.
 - Either way, the total is that of `cheapest_plan`, and the plan keeps the four rules above, except that a
   kept plan may have more machines than an equally cheap one, up to the number available.
-- It's only refused when too few machines are available, with the number needed and a bottleneck.
 
 ## Where the proofs stop
 - They don't say how long a call takes, or how much memory it needs. A call that runs out of memory
