@@ -1,5 +1,77 @@
 # Reviews
 
+## 2027-01-07, second review, of commit 9f8169a
+I found no wrong answer and no panic, and two more shapes on which `cheapest_plan` is slow. Both are only slow
+beyond the sizes that the owner named. The code hasn't changed since the review below, so its bug is still open.
+
+In both, there are no start or end costs, and no number of machines is given. The times are for an optimized
+build on an idle machine. NOTES.md accepts quadratic time on unusual graphs if README.md says so, but these are
+worse than quadratic. README.md guarantees no time, but the slow case that it names is many machines that go a
+long way, and here no machine travels more than two edges.
+
+### Bug 1: `cheapest_plan` takes minutes when many machines pass through one job
+**Input.** There are `2 * h + 1` jobs. Each job below `h` has an edge to job `h`, and job `h` has an edge to each
+job above it, listed in that order. Each edge costs 1. That's how a caller would say that any early job can be
+followed by any late one, as at a depot or a change of shift, without listing every pair. The call is
+`dag.cheapest_plan(costs)`, in the ordinary mode.
+
+| `h` | Jobs | Edges | Seconds |
+|-|-|-|-|
+| 10,000 | 20,001 | 20,000 | 1.7 |
+| 20,000 | 40,001 | 40,000 | 9 |
+| 40,000 | 80,001 | 80,000 | 52 |
+| 80,000 | 160,001 | 160,000 | **312** |
+
+**The right answer** is the one that it gave, `h` machines and a total of `2 * h`, but in seconds. Every plan with
+`h` machines travels each edge once, so they all cost the same. `fewest_chains` covers the largest in 0.02 s.
+
+**What it did.** Twice the jobs took five to six times as long. At `h` = 40,000, random edge costs took 68 s, and
+a start cost of 1,000 with a machine available for every job took 53 s. The stricter mode took 0.2 s. Stages in a
+row, with one job between each and the next, were about as slow at 80,000 jobs.
+
+### Bug 2: `cheapest_plan` takes minutes to pair two shifts when the costs are equal
+**Input.** There are `2 * k` jobs. Each job `a` below `k` has an edge to `k + a + step`, for each step from 0 to 4
+where that job exists. The edges are listed by job and then by step, and each costs 1. The call is
+`dag.cheapest_plan(costs, :strict)`.
+
+| `k` | Jobs | Edges | Seconds |
+|-|-|-|-|
+| 10,000 | 20,000 | 49,990 | 2.7 |
+| 20,000 | 40,000 | 99,990 | 12 |
+| 40,000 | 80,000 | 199,990 | 58 |
+| 80,000 | 160,000 | 399,990 | **435** |
+
+**The right answer** is the one that it gave, `k` machines and a total of `k`, but in seconds. The only allowed
+plan pairs each `a` with `k + a`. `fewest_paths` finds it for the largest in 0.01 s, and `cheapest_plan` takes 5 s
+if each edge costs its step instead.
+
+**What it did.** Twice the jobs took four to seven times as long. At `k` = 40,000 the ordinary mode took 70 s.
+This resembles the bug in the review below, but has many machines with two jobs each, so try a cure on both.
+
+### For the owner to decide
+- **Parts that have nothing to do with each other are far slower to plan together.** In the stricter mode, with
+  separate paths of ten jobs whose edges cost 1, 1,000 jobs took under a millisecond, 200,000 took 8 s and
+  800,000 took 81 s. A million jobs with no edges took 40 s. README.md says that the time grows faster than the
+  graph, so I don't count it, but it doesn't tell a caller to plan separate depots or days in separate calls.
+
+### What I tried
+The review below compared small answers at length, so I tried large graphs of the kinds that it and bench/ leave
+out, from another project.
+- The three calls that take no costs, on 200,000 nodes: timelines with rush hours, stages between milestones,
+  trees, stars with repeated edges, hubs with very uneven weights, and histories with merges. Each took under
+  3 s, and four that I tried with a million nodes took under 12 s. The heaviest weights of the timelines and
+  the stages matched answers worked out without flows.
+- The same calls on 300 drawn strips of 100,000 nodes, with sloping, saw-toothed and widely spread weights, and
+  edges in three orders. The slowest took 4 s.
+- Plans in both modes, at the owner's sizes: timetables over many days with a fixed cost for each bus, timelines,
+  stages, trees, dense graphs with convex and concave costs, and 300 drawn strips with patterned costs. None
+  panicked, and the slowest took 9 s.
+- Two shifts of 4,000 jobs, where each early job has an edge to its own late one and all after it, which is 8
+  million edges. With no costs, the stricter plan took 53 s. `fewest_paths` took 0.3 s, or 8 s with the edges
+  listed in reverse.
+- `stet prove deps` passes in the other project, though `stet add` leaves out proofs/found. `stet release` passes
+  on a fresh clone.
+
 ## 2027-01-07, of commit c79dc3d
 I found no wrong answer and no panic, and one bug in speed.
 
