@@ -153,3 +153,45 @@ pub fn divisors(size: Size) -> Shape {
 
   Shape { node_count: size, edges }
 }
+
+// Each node has an edge to those from `shortest` to `longest` further on.
+pub fn steps(size: Size, shortest: Size, longest: Size) -> Shape {
+  var edges = List<(Int, Int)>()
+  for from in 0..size {
+    for to in from + shortest..min(from + longest + 1, size) { edges.push((from, to)) }
+  }
+
+  Shape { node_count: size, edges }
+}
+
+// Each node in the first half has an edge to its own in the second, and to those just after that,
+// up to `choices` in all.
+pub fn two_shifts(size: Size, choices: Size) -> Shape {
+  half = size / 2
+  var edges = List<(Int, Int)>()
+  for early in 0..half {
+    for late in early..min(early + choices, half) { edges.push((early, half + late)) }
+  }
+
+  Shape { node_count: 2 * half, edges }
+}
+
+// Half of the nodes lead to one, which leads to the other half.
+pub fn hub(size: Size) -> Shape {
+  half = size / 2
+  var edges = List.filled_by(half, early => (early, half))
+  for late in half + 1..=2 * half { edges.push((half, late)) }
+
+  Shape { node_count: 2 * half + 1, edges }
+}
+
+// Copies of a graph, with no edges between them.
+pub fn Shape.repeated(self, times: Size) -> Shape {
+  var edges = List<(Int, Int)>()
+  for time in 0..times {
+    offset = time * @node_count
+    for (from, to) in @edges { edges.push((offset + from, offset + to)) }
+  }
+
+  Shape { node_count: times * @node_count, edges }
+}
