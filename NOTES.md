@@ -1,10 +1,7 @@
 # Notes
 
 ## Open questions about the spec
-- **Should a current plan with too many machines ever be kept?** The ticket says to keep it unless the
-  other plan is cheaper, but rule 9 limits the machines, and the ticket doesn't lift that. So for now it
-  isn't kept if it has more than are available, or more than the fewest when no number is given, even if
-  the answer then costs more. To have it considered, give its number of machines as available.
+None.
 
 ## Rules that must always hold
 1. Every job is on exactly one machine: each node lies in exactly one chain.
@@ -32,7 +29,9 @@
   nodes around it.
 - The weighted search has no stricter mode. Nodes could be active at once if none reaches another, by
   any number of edges.
-- Quadratic time on some unusual graphs is acceptable, so long as README.md says so.
+- A plan takes seconds for a regular timetable, two shifts, a depot or many separate parts, even with
+  uneven costs, start and end costs, and spare machines. Quadratic time on some unusual graphs is
+  acceptable, so long as README.md names them.
 - An edge from a node to itself is a cycle of one node.
 - A graph with several faults is refused for the first of these: its size, its first edge to a missing
   node, a cycle. If both ends of that edge are missing, its start is the one that's named. The cycle
@@ -41,6 +40,8 @@
 - A negative number of machines is too few, even for no jobs, so it's refused and doesn't panic.
 - In the stricter mode, a current plan that rule 9 allows is kept unless the plan that I'd otherwise get is
   cheaper. That comes before the rule that a tie goes to the fewest machines.
+- A current plan is never kept if it has more machines than are available, or more than the fewest when no
+  number is given, even if the plan that I then get costs more.
 - A current plan is costed by this request's costs. Between two jobs it takes the cheapest edge, and of
   equally cheap ones the earliest. Its machines may come in any order, and one with no jobs is ignored.
 - A current plan that's out of date is no error, and just isn't kept.

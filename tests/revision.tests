@@ -114,6 +114,11 @@ test "a plan with too many machines is replaced, even if it's cheaper or as chea
   expect plan.machines == [[0, 3], [1, 2]] and plan.total == 200
 }
 
+test "that plan is kept once its machines are available" {
+  plan = kept(Dag.new(4, zigzag), Costs { edges: [0, 100, 100] }, [[0, 2], [1], [3]], available: 3)
+  expect plan.machines == [[0, 2], [1], [3]] and plan.total == 0
+}
+
 test "a machine with no jobs doesn't count toward those available" {
   costs = Costs { edges: [0, 100, 100] }
   plan = kept(Dag.new(4, zigzag), costs, [[0, 2], [], [1], [3]], available: 3)
