@@ -70,11 +70,13 @@ fn Residual.balance(edit self, tolerance: Tolerance) {
     @advance(tolerance)
     @flip()
     @advance(tolerance)
+    @push_to_neighbors(tolerance)
     @flip()
   }
 }
 
 fn Residual.advance(edit self, tolerance: Tolerance) {
-  _ = @open_paths(tolerance)
+  visited = @open_paths(tolerance)
   @send_along_paths()
+  @sweep(visited)
 }

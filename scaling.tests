@@ -102,6 +102,24 @@ test "each round makes progress, and keeps within the tolerance" (seed: u32) {
     before = network.unsent()
     network.advance(tolerance)
     expect network.unsent() < before and network.is_within(tolerance)
+    if rng.below(2) == 0 { network.push_to_neighbors(tolerance) }
+    expect network.unsent() < before and network.is_within(tolerance)
     network.flip()
   }
+}
+
+test "surpluses that share a long path all cross it in one round" {
+  arcs = List.filled_by(199, from => Arc { from: u32(from), to: u32(from + 1), cost: 1 })
+  var network = Residual.new(List.filled(100, 1) + List.filled(99, 0) + [-100], arcs, 0)
+  network.advance(Tolerance { bits: 0 })
+  expect network.unsent() == 0
+}
+
+test "a hub gives its surplus to its cheapest neighbors all at once" {
+  costs: List<i128> = [40, 10, 50, 30, 20]
+  arcs = List.filled_by(5, at => Arc { from: 0, to: u32(at + 1), cost: costs[at], capacity: 1 })
+  var network = Residual.new([3, 0, 0, 0, 0, 0], arcs, 0), queue = Deque<u32>()
+  network.discharge(0, Tolerance { bits: 0 }, edit queue)
+  expect network.flows(arcs) == [0, 1, 0, 1, 1] and network.prices[0] == -31
+  expect queue.map(vertex => vertex) == [2, 5, 4]
 }
