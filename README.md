@@ -103,13 +103,13 @@ The first plan above costs (1 + 1 + 4 + 1) + (2 + 2 + 8 + 1) = 20. It has 2 mach
 
 | Job | Start cost | End cost | `arriving` | `leaving` | Share |
 |-|-|-|-|-|-|
-| 0 | 1 | 3 | 6 | -1 | min(6, 6) + min(1, 3) = 7 |
-| 1 | 2 | 3 | 7 | -2 | min(7, 7) + min(2, 3) = 9 |
-| 2 | 3 | 2 | 0 | 0 | min(0, 8) + min(0, 2) = 0 |
-| 3 | 3 | 1 | 4 | -1 | min(4, 8) + min(1, 1) = 5 |
-| 4 | 3 | 1 | 8 | -1 | min(8, 8) + min(1, 1) = 9 |
+| 0 | 1 | 3 | 6 | -2 | min(6, 6) + min(2, 3) = 8 |
+| 1 | 2 | 3 | 9 | -3 | min(9, 7) + min(3, 3) = 10 |
+| 2 | 3 | 2 | -1 | -1 | min(-1, 8) + min(1, 2) = 0 |
+| 3 | 3 | 1 | 3 | -1 | min(3, 8) + min(1, 1) = 4 |
+| 4 | 3 | 1 | 7 | -1 | min(7, 8) + min(1, 1) = 8 |
 
-The four edges have to cost at least 0 + 1, 0 + 2, 4 - 0 and 8 - 0, and they cost 1, 2, 4 and 8. No job's
+The four edges have to cost at least -1 + 2, -1 + 3, 3 + 1 and 7 + 1, and they cost 1, 2, 4 and 8. No job's
 `arriving` is below its `leaving`. The shares add up to 30, and 30 - 5 * 2 = 20.
 
 The prices are only about cost. To confirm that fewer machines can't do the jobs at all, use the evidence

@@ -16,5 +16,5 @@ part proofs/revision
 
 import graph
 import ./proofs/flow { inflow, outflow }
-import ./simplex { Arc, Load }
+import ./scaling { Arc }
 import ./transport
