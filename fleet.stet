@@ -38,12 +38,15 @@ fn Dag.propose(self, costs: Costs, mode: Mode, limit: Int) -> Proposal {
     }
   }
 
+  // A machine for each job is often close to the answer, if there are that many. If there aren't,
+  // and some edges have negative costs, taking the rest away again can take quadratic time.
+  guess = u32(limit >= @node_count)
   var supplies = List.filled(2 * @node_count + 2, 0)
   for job in 0..@node_count {
     supplies[@way_in(job)] = -1
     supplies[@way_out(job)] = 1
-    arcs.push(depot_arc(depot_out, @way_in(job), costs.start(job)))
-    arcs.push(depot_arc(@way_out(job), @depot_in(), costs.end(job)))
+    arcs.push(depot_arc(depot_out, @way_in(job), costs.start(job), guess))
+    arcs.push(depot_arc(@way_out(job), @depot_in(), costs.end(job), guess))
   }
 
   // Any limit above the number of jobs leaves a machine idle, so they all have the same answer.
@@ -81,7 +84,6 @@ fn Dag.halved(self, prices: [i128], rounding: Round) -> Prices {
 
 fn twice(cost: Int) -> i128 { 2 * i128(cost) }
 
-// The solver starts from a machine for each job, which is often close when there are many to spare.
-fn depot_arc(from: u32, to: u32, cost: Int) -> Arc {
-  Arc { from, to, cost: twice(cost), capacity: 1, guess: 1 }
+fn depot_arc(from: u32, to: u32, cost: Int, guess: u32) -> Arc {
+  Arc { from, to, cost: twice(cost), capacity: 1, guess }
 }

@@ -59,6 +59,13 @@ fn check_short_waits() {
   if not revision.is_kept { panic("{name}: the plan wasn't kept") }
 }
 
+// Each edge pays its machine 1, so spare machines would all go a long way. But there are none.
+fn check_paying_edges() {
+  (name, shape) = ("paying edges", shapes.steps(80_000, 1, 5))
+  costs = Costs { edges: shape.edges.map(_ => -1) }
+  check(name, plan_for(name, shape, costs, :ordinary), in_turn(80_000, 1), -79_999)
+}
+
 fn check_long_waits() {
   (name, shape) = ("steps 1 to 50", shapes.steps(20_000, 1, 50))
   check(name, plan_for(name, shape, even_costs(shape), :strict), in_turn(20_000, 1), 19_999)
@@ -120,6 +127,7 @@ fn check_no_edges() {
 
 fn main() {
   check_short_waits()
+  check_paying_edges()
   check_long_waits()
   check_long_jobs()
   check_two_shifts()
