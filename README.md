@@ -99,18 +99,18 @@ charged at least its share. So no plan costs less than the sum of the shares, le
 machine, and by 2 that's lowest with all `allowed` of them. Step 5 says that this plan costs just that,
 which a dearer plan can't with any prices.
 
-The first plan above costs (1 + 1 + 4 + 1) + (2 + 2 + 8 + 1) = 20. It has 2 machines, and its fee is 7.
+The first plan above costs (1 + 1 + 4 + 1) + (2 + 2 + 8 + 1) = 20. It has 2 machines, and its fee is 6.
 
 | Job | Start cost | End cost | `arriving` | `leaving` | Share |
 |-|-|-|-|-|-|
-| 0 | 1 | 3 | 8 | -1 | min(8, 8) + min(1, 3) = 9 |
-| 1 | 2 | 3 | 9 | -2 | min(9, 9) + min(2, 3) = 11 |
-| 2 | 3 | 2 | 0 | 0 | min(0, 10) + min(0, 2) = 0 |
-| 3 | 3 | 1 | 4 | -1 | min(4, 10) + min(1, 1) = 5 |
-| 4 | 3 | 1 | 8 | -1 | min(8, 10) + min(1, 1) = 9 |
+| 0 | 1 | 3 | 7 | -1 | min(7, 7) + min(1, 3) = 8 |
+| 1 | 2 | 3 | 8 | -2 | min(8, 8) + min(2, 3) = 10 |
+| 2 | 3 | 2 | 0 | 0 | min(0, 9) + min(0, 2) = 0 |
+| 3 | 3 | 1 | 4 | -1 | min(4, 9) + min(1, 1) = 5 |
+| 4 | 3 | 1 | 8 | -1 | min(8, 9) + min(1, 1) = 9 |
 
 The four edges have to cost at least 0 + 1, 0 + 2, 4 - 0 and 8 - 0, and they cost 1, 2, 4 and 8. No job's
-`arriving` is below its `leaving`. The shares add up to 34, and 34 - 7 * 2 = 20.
+`arriving` is below its `leaving`. The shares add up to 32, and 32 - 6 * 2 = 20.
 
 The prices are only about cost. To confirm that fewer machines can't do the jobs at all, use the evidence
 of `fewest_chains` or `fewest_paths`.

@@ -7,13 +7,14 @@ data Tolerance { bits: Int }
 
 fn Tolerance.amount(self) -> i128 { i128(1) << @bits }
 
-// Brings every markup within the tolerance. An arc that's too cheap can't just be filled, since it
-// may be unlimited, so the price at its end is lowered. One that's then too dear is emptied.
+// Brings every markup within the tolerance. An arc that's a bargain can't just be filled, since it
+// may be unlimited, so the price at its end is lowered until it isn't one. An arc that's then too
+// dear is emptied.
 fn Residual.tighten(edit self, tolerance: Tolerance) {
   for vertex in 0..@vertex_count() {
     for link in @firsts[vertex]..@firsts[vertex + 1] {
       if @targets[link] > vertex or @twin_rooms[link] == 0 { continue }
-      @prices[vertex] -= max(@markup(vertex, link) - tolerance.amount(), 0)
+      @prices[vertex] -= max(@markup(vertex, link), 0)
     }
 
     for link in @firsts[vertex]..@firsts[vertex + 1] {

@@ -27,8 +27,8 @@ pub data Arc {
 // price along it, and no arc with flow costs more. So no other flow is cheaper.
 pub data Optimum { flows: List<Int>, prices: List<i128> }
 
-// Each tolerance is a sixteenth of the one before. From an eighth to a 64th made little difference.
-const bits_per_step = 4
+// Each tolerance is a 32nd of the one before. That was a little quicker than a 16th or a 64th.
+const bits_per_step = 5
 
 // Finds the cheapest flow that takes its supply from each vertex, or brings that much to it if it's
 // negative. There has to be such a flow.

@@ -121,7 +121,7 @@ test "README's example, with the figures that it checks" {
   plan = dag.cheapest_plan(costs)
   expect plan.machines == [[0, 3], [1, 2, 4]] and plan.route_after(0) == [0, 2]
   expect plan.machine_costs == [7, 13] and plan.total == 20
-  expect plan.prices == Prices { arriving: [8, 9, 0, 4, 8], leaving: [-1, -2, 0, -1, -1], fee: 7 }
+  expect plan.prices == Prices { arriving: [7, 8, 0, 4, 8], leaving: [-1, -2, 0, -1, -1], fee: 6 }
 
   strict = dag.cheapest_plan(costs, :strict, available: 4)
   expect strict.machines == [[0, 2, 3], [1], [4]] and strict.total == 16
