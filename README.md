@@ -169,26 +169,47 @@ way, and the order of the edges matters. bench/worst.stet has the slowest found 
 | `fewest_chains` | 80,000 | 2.5 | 10 |
 | `heaviest_unordered`, with weights that fall and then rise | 60,000 | 31 | 117 |
 
-`cheapest_plan` took these times on one core, in bench/plans.stet. That tries costs that are positive,
-negative, zero and huge, with the fewest machines and with spare ones.
+`cheapest_plan` took these times on one core. The first figure is with equal costs and the fewest machines.
+The second is the slowest of those with random costs up to 1,000, start and end costs, or spare machines.
+
+| Graph | Seconds | At worst |
+|-|-|-|
+| A regular timetable of 80,000 jobs, each of which leads to the next 5 | 0.1 | 1.1 |
+| 20,000 jobs, each of which leads to the next 50, or to those 20 to 39 further on | 0.1 | 1.1 |
+| Two shifts of 40,000 jobs, with 5 edges from each early job | 0.1 | 0.6 |
+| Two shifts of 4,000 jobs, with 8 million edges | 1 | 4 |
+| A depot, with 40,000 jobs before it and 40,000 after | 0.1 | 0.5 |
+| 800,000 jobs, in separate groups of four or rounds of ten | 0.7 | 4.4 |
+| A million jobs with no edges | 0.3 | 0.7 |
+| 4,000 separate days of 100 jobs, with 2 million edges | 0.4 | 13 |
+
+bench/plans.stet tries more shapes, with costs that are positive, negative, zero and huge, and with the
+fewest machines and spare ones.
 
 | Graph | Seconds, in the ordinary mode | In the stricter mode |
 |-|-|-|
-| A timetable of 1,000 trips, with 451,700 edges | 0.3 | 0.2 |
-| 20,000 jobs with about 100,000 edges, in seven shapes, with positive costs | 0.2 to 4 | 0.2 to 4 |
-| The same, with the other costs | 0.6 to 11 | 0.2 to 6 |
-| 20,000 jobs in a path, a grid or a comb | 0.1 to 16 | 0.1 to 0.4 |
+| A timetable of 1,000 trips, with 451,700 edges | 0.2 | 0.2 |
+| 20,000 jobs with about 100,000 edges, in seven irregular shapes, with positive costs | 0.1 to 0.6 | 0.1 to 0.3 |
+| The same, with the other costs | up to 3 | up to 0.4 |
+| 20,000 jobs in a path, a grid, a comb or a regular timetable | up to 6 | up to 0.1 |
+| 20,000 jobs in two shifts, through a depot or in rounds of ten | up to 0.1 | up to 0.1 |
 
-The whole benchmark ran in 62 MB. A timetable of 5,000 trips with 11 million edges took 12 s and 1.2 GB,
-and a random graph of 200,000 jobs with a million edges took 15 s and 240 MB.
+That whole benchmark ran in 85 MB. A timetable of 5,000 trips with 11 million edges took 6 s and 1.5 GB,
+and a random graph of 200,000 jobs with a million edges took 9 s and 240 MB.
 
-**Its time grows faster than the graph, and is about quadratic when many machines go a long way.** With
-40,000 jobs, the comb took 54 s, and the path with negative costs and spare machines took 78 s. Its solver
-uses the network simplex method, which isn't guaranteed to be even that quick, though none of 500 drawn
-graphs of up to 20,000 jobs took over 17 s.
+**Its time isn't guaranteed, and is about quadratic when many machines go a long way,** which they can only
+do by passing jobs, in the ordinary mode. These shapes are known to be slow, and the last one in either mode:
+
+| Shape | Jobs | Seconds |
+|-|-|-|
+| A path or a regular timetable whose edges have negative costs, with a machine available for every job | 40,000 | 15 to 19 |
+| That timetable, twice as long | 80,000 | 58 |
+| A comb, which is a path that machines join all along its first half and leave all along its second | 40,000 | 14 |
+| An hourglass, in which a third of the jobs lead through one long path to another third | 100,000 | 17 |
+| The subsets of 17 things, where adding each costs twice as much as adding the one before | 131,072 | 15 |
 
 `revised_plan` calls `cheapest_plan`, and then sorts your machines and makes one pass over the edges. That
-added at most 3% to the time, on timetables of 300 to 5,000 trips and on graphs of up to 200,000 jobs.
+takes little time beside finding the plan.
 
 ## What's proved
 These hold for every input.
@@ -250,8 +271,10 @@ it's proved that any plan you get keeps them, but not that you get a plan:
 - **Speed.** The scripts in test/ run graphs of up to a million nodes, with their nodes and edges in
   regular and in random orders, and with equal and unequal weights. They're there to catch a change to
   quadratic time on those shapes, and wouldn't notice a slowdown of a few times. Plans are run on 1,000
-  trips and on 20,000 jobs, within 90 s and 150 MB each. A revision may take a second more than three
-  times as long as the plan alone. Other memory, and the times under Speed, were measured by hand.
+  trips and on 20,000 jobs, within 90 s and 150 MB each. Regular timetables, two shifts, a depot and
+  separate parts are run on up to a million jobs within 10 s each, and with drawn costs and spare machines
+  within 30 s. A revision may take a second more than three times as long as the plan alone. Other memory,
+  and the times under Speed, were measured by hand.
   No search has been run on a graph that's near the limit of 2^29.
 - **That the claims mean what the spec does.** The answers are compared with exhaustive searches on all
   graphs of up to five nodes (four with weights) and on random ones, with another solver on weighted

@@ -27,6 +27,10 @@ fn main() -> u8 {
   time_shape("hourglass", shapes.hourglass(size, 13))
   time_shape("comb", shapes.comb(size))
   time_shape("braid", shapes.braid(size, 10, 4))
+  time_shape("regular steps", shapes.steps(size, 1, 5))
+  time_shape("two shifts", shapes.two_shifts(size, 5))
+  time_shape("depot", shapes.hub(size))
+  time_shape("rounds of ten", shapes.path(10).repeated(size / 10))
   0
 }
 

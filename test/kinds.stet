@@ -10,7 +10,7 @@ import ../bench/shapes { Shape }
 
 type Kind = timetable | two_shifts | depot | separate_parts
 
-// The slowest takes about 6 s, and most take less than 1.
+// The slowest takes about 7 s, and most take less than 1.
 const time_limit = 30s
 
 const draws_of_each_kind = 8

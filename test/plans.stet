@@ -8,7 +8,7 @@ import ../bench/shapes { Shape }
 
 const size = 20_000
 
-// The slowest of these takes about 15 s, and most take less than 5.
+// The slowest of these takes a few seconds, and most take less than one.
 const time_limit = 90s
 
 // A table of every two jobs wouldn't fit in this, and nor would a list of every route.
