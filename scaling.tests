@@ -58,7 +58,7 @@ test "the flow meets the supplies, and its prices show that it's cheapest" (seed
   expect left.all(supply => supply == 0)
 }
 
-test "it costs as much as the graph package's flow does" (seed: u32) {
+test "the cheapest flow costs as much as the graph package's does" (seed: u32) {
   var rng = random.new(seed)
   Problem { supplies, arcs } = random_problem(edit rng, 0)
   (source, sink) = (supplies.size, supplies.size + 1)

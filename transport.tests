@@ -48,7 +48,7 @@ fn check_route(balances: [Int], arcs: [(Int, Int)]) {
   expect met == most_that_can_be_met(balances, arcs)
 }
 
-test "it meets as much demand as another solver does, and its cut says why" (seed: u32) {
+test "the flow meets as much demand as the graph package's does, and its cut says why" (seed: u32) {
   var rng = random.new(seed), arcs = List<(Int, Int)>()
   balances = List.filled_by(rng.between(2, 40), _ => rng.between(-9, 9))
   for _ in 0..rng.below(3 * balances.size) {

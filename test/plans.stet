@@ -1,4 +1,4 @@
-// Runs cheapest_plan at the ticket's sizes, with limits on its time and its memory.
+// Runs cheapest_plan on 1,000 trips and on 20,000 jobs, with limits on its time and its memory.
 
 import chains { Costs, Dag, Mode, Plan }
 import graph

@@ -38,16 +38,16 @@ fn check_against_search(sample: Sample) {
   expect width == sample.reachability().heaviest_weight(List.filled(sample.node_count, 1))
 }
 
-test "every graph of up to five nodes" {
+test "the chains of every graph of up to five nodes are as few as a full search finds" {
   for sample in model.all_samples(each(0..=5)) { check_against_search(sample) }
 }
 
-test "small random graphs, against a search of all the answers" (seed: u32) {
+test "the chains of small random graphs are as few as a full search finds" (seed: u32) {
   var rng = random.new(seed)
   check_against_search(model.random_sample(edit rng, 10))
 }
 
-test "larger random graphs, where the two halves vouch for each other" (seed: u32) {
+test "larger random graphs have as many chains as unordered nodes" (seed: u32) {
   var rng = random.new(seed)
   _ = checked_width(model.random_sample(edit rng, 80))
 }

@@ -72,7 +72,7 @@ test "a few stray edges get a larger graph refused just when they close a cycle"
   expect every node, row in sample.reachability().holds { not row[node] }
 }
 
-test "a refusal says what's wrong" {
+test "a graph's refusal says what's wrong" {
   expect "{chains.GraphError.no_such_node(4, 9)}" == "edge 4 names node 9, which isn't in the graph"
   expect "{chains.GraphError.cycle([1, 2])}" == "the graph has a cycle through the nodes [1, 2]"
   expect "{chains.GraphError.too_large}"

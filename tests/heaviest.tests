@@ -14,13 +14,13 @@ test "a node that's never chosen still orders its neighbors" {
   expect dag.heaviest_unordered(weights) == WeightedSet { nodes: [2], weight: 5 }
 }
 
-test "with nothing worth choosing, the set is empty" {
+test "with nothing worth choosing, the heaviest set is empty" {
   nothing = WeightedSet { nodes: [], weight: 0 }
   expect Dag.new(0, []).heaviest_unordered([]) == nothing
   expect Dag.new(3, [(0, 1)]).heaviest_unordered([0, -2, 0]) == nothing
 }
 
-test "a total that's too large for an Int is exact" {
+test "a set's weight that's too large for an Int is exact" {
   most = Int.max_value()
   dag = Dag.new(7, [(0, 3), (1, 3), (2, 3), (3, 4), (3, 5), (3, 6)])
   heaviest = dag.heaviest_unordered([most, most, most - 1, 1, most, most, most])
@@ -40,18 +40,18 @@ fn check_heaviest(sample: Sample, weights: [Int]) {
   expect checked_weight(sample, weights) == sample.reachability().heaviest_weight(weights)
 }
 
-test "every graph of four nodes, with ties and zeros among its weights" {
+test "the heaviest set of any four nodes, with ties and zeros, matches a full search" {
   weights = [each(0..3), each(0..3), each(0..3), each(0..3)]
   for sample in model.all_samples(4) { check_heaviest(sample, weights) }
 }
 
-test "random graphs with small weights" (seed: u32) {
+test "the heaviest set with small random weights matches a full search" (seed: u32) {
   var rng = random.new(seed)
   sample = model.random_sample(edit rng, 12)
   check_heaviest(sample, List.filled_by(sample.node_count, _ => rng.between(-3, 9)))
 }
 
-test "random graphs with any weights" (seed: u32, weights: [Int; 10]) {
+test "the heaviest set with any weights matches a full search" (seed: u32, weights: [Int; 10]) {
   var rng = random.new(seed)
   sample = model.random_sample(edit rng, 10)
   check_heaviest(sample, weights[..sample.node_count])
@@ -68,7 +68,7 @@ fn random_weight(edit rng: random.Rng, spread: Spread) -> Int {
   }
 }
 
-test "larger random graphs, against another solver" (seed: u32, spread: Spread) {
+test "larger heaviest sets weigh what the graph package's solver says" (seed: u32, spread: Spread) {
   var rng = random.new(seed)
   sample = model.random_sample(edit rng, 120)
   weights = List.filled_by(sample.node_count, _ => random_weight(edit rng, spread))

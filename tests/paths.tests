@@ -26,13 +26,13 @@ fn checked_count(sample: Sample) -> Int {
   cover.paths.size
 }
 
-test "every graph of up to five nodes" {
+test "the paths of every graph of up to five nodes are as few as a full search finds" {
   for sample in model.all_samples(each(0..=5)) {
     expect checked_count(sample) == sample.direct().fewest_sequences()
   }
 }
 
-test "small random graphs, against a search of all the answers" (seed: u32) {
+test "the paths of small random graphs are as few as a full search finds" (seed: u32) {
   var rng = random.new(seed)
   sample = model.random_sample(edit rng, 10)
   expect checked_count(sample) == sample.direct().fewest_sequences()

@@ -1,4 +1,5 @@
-// Slow and obvious answers about plans, from the ticket's words. Nothing here calls the package.
+// Slow and obvious answers about plans, from the rules in README.md. Nothing here calls the
+// package.
 
 import random
 import ./model { Sample }

@@ -1,12 +1,8 @@
 import chains { Costs, Dag, Plan, TooFewMachines }
 import random
 import ./model
-import ./plan { check_plan, request }
+import ./plan_helpers { check_plan, request, routes_by_job, square, zigzag }
 import ./plan_model { Spread, Timetable }
-
-fn routes_of(plan: Plan) -> List<List<Int>> {
-  List.filled_by(plan.job_count, job => plan.route_after(job))
-}
 
 fn kept(dag: Dag, costs: Costs, current: [List<Int>], available: Int? = none) -> Plan {
   revision = dag.revised_plan(costs, current, available)
@@ -19,35 +15,33 @@ fn replaced(dag: Dag, costs: Costs, current: [List<Int>], available: Int? = none
   revision = dag.revised_plan(costs, current, available)
   (plan, usual) = (revision.plan, dag.cheapest_plan(costs, :strict, available))
   expect not revision.is_kept
-  expect plan.machines == usual.machines and routes_of(plan) == routes_of(usual)
+  expect plan.machines == usual.machines and routes_by_job(plan) == routes_by_job(usual)
   expect plan.machine_costs == usual.machine_costs and plan.total == usual.total
   expect plan.prices == usual.prices
   plan
 }
 
-const square: List<(Int, Int)> = [(0, 2), (0, 3), (1, 2), (1, 3)]
-
-test "case 1: either of two equally cheap plans is kept" {
+test "either of two equally cheap current plans is kept" {
   (dag, costs) = (Dag.new(4, square), Costs { edges: [1, 1, 1, 1] })
   plan = kept(dag, costs, [[0, 2], [1, 3]])
-  expect plan.machines == [[0, 2], [1, 3]] and routes_of(plan) == [[0], [3], [], []]
+  expect plan.machines == [[0, 2], [1, 3]] and routes_by_job(plan) == [[0], [3], [], []]
   expect plan.machine_costs == [1, 1] and plan.total == 2
 
   other = kept(dag, costs, [[0, 3], [1, 2]])
-  expect other.machines == [[0, 3], [1, 2]] and routes_of(other) == [[1], [2], [], []]
+  expect other.machines == [[0, 3], [1, 2]] and routes_by_job(other) == [[1], [2], [], []]
 }
 
-test "case 2: the machines come back in order, without the one that has no jobs" {
+test "a kept plan's machines come back in order, without the one that has no jobs" {
   plan = kept(Dag.new(4, square), Costs { edges: [1, 1, 1, 1] }, [[1, 2], [], [0, 3]])
   expect plan.machines == [[0, 3], [1, 2]]
 }
 
-test "case 3: a dearer plan is replaced" {
+test "a dearer current plan is replaced" {
   plan = replaced(Dag.new(4, square), Costs { edges: [1, 2, 2, 10] }, [[0, 2], [1, 3]])
   expect plan.machines == [[0, 3], [1, 2]] and plan.total == 4
 }
 
-test "case 4: a plan that's out of date is replaced" {
+test "a current plan that's out of date is replaced" {
   outdated: List<List<List<Int>>> = [
     [[0, 3], [1]],
     [[0, 2], [1, 2]],
@@ -60,7 +54,7 @@ test "case 4: a plan that's out of date is replaced" {
   expect plan.machines == [[0, 3], [1, 2]]
 }
 
-test "a plan that's out of date is replaced even if it costs nothing and machines are spare" {
+test "an out-of-date plan is replaced even if it costs nothing and machines are spare" {
   outdated: List<List<List<Int>>> = [
     [],
     [[]],
@@ -75,13 +69,13 @@ test "a plan that's out of date is replaced even if it costs nothing and machine
   _ = replaced(Dag.new(3, [(0, 1), (1, 2)]), Costs { edges: [0, 0] }, each(outdated), available: 9)
 }
 
-test "case 5: a kept plan takes the earliest of the cheapest edges" {
+test "a kept plan takes the earliest of the cheapest edges" {
   dag = Dag.new(4, square + [(0, 2), (0, 2)])
   plan = kept(dag, Costs { edges: [9, 1, 1, 1, 1, 1] }, [[0, 2], [1, 3]])
-  expect routes_of(plan) == [[4], [3], [], []] and plan.total == 2
+  expect routes_by_job(plan) == [[4], [3], [], []] and plan.total == 2
 }
 
-test "case 6: start costs count" {
+test "start costs count toward whether a current plan is kept" {
   dag = Dag.new(3, [(0, 1), (0, 2)])
   plan = replaced(dag, Costs { edges: [1, 1], starts: [0, 50, 70] }, [[0, 1], [2]])
   expect plan.machines == [[0, 2], [1]] and plan.total == 51
@@ -90,9 +84,7 @@ test "case 6: start costs count" {
   expect tied.machines == [[0, 1], [2]] and tied.machine_costs == [1, 50]
 }
 
-const zigzag: List<(Int, Int)> = [(0, 2), (0, 3), (1, 2)]
-
-test "case 7: keeping a plan comes before the rule that a tie goes to fewer machines" {
+test "keeping a plan comes before the rule that a tie goes to fewer machines" {
   dag = Dag.new(4, zigzag)
   costs = Costs { edges: [0, 100, 100], starts: List.filled(4, 150), ends: List.filled(4, 50) }
   usual = dag.cheapest_plan(costs, :strict, available: 4)
@@ -102,19 +94,19 @@ test "case 7: keeping a plan comes before the rule that a tie goes to fewer mach
   expect plan.machines == [[0, 2], [1], [3]] and plan.total == 600
 }
 
-test "case 8: with no jobs, a plan with no machines is kept" {
+test "with no jobs, a current plan with no machines is kept" {
   plan = kept(Dag.new(0, []), Costs { edges: [] }, [])
   expect plan.machines.is_empty() and plan.total == 0
 }
 
-test "a plan with too many machines is replaced, even if it's cheaper or as cheap" {
+test "a current plan with too many machines is replaced, even if it's cheaper or as cheap" {
   (dag, costs) = (Dag.new(4, zigzag), Costs { edges: [each(0, 200), 100, 100] })
   choices: List<Int?> = [none, 2]
   plan = replaced(dag, costs, [[0, 2], [1], [3]], each(choices))
   expect plan.machines == [[0, 3], [1, 2]] and plan.total == 200
 }
 
-test "that plan is kept once its machines are available" {
+test "a current plan with a spare machine is kept if that machine is available" {
   plan = kept(Dag.new(4, zigzag), Costs { edges: [0, 100, 100] }, [[0, 2], [1], [3]], available: 3)
   expect plan.machines == [[0, 2], [1], [3]] and plan.total == 0
 }
@@ -125,7 +117,7 @@ test "a machine with no jobs doesn't count toward those available" {
   expect plan.machines == [[0, 2], [1], [3]] and plan.total == 0
 }
 
-test "too few machines are still refused" {
+test "a revision for too few machines is refused" {
   expect Dag.new(4, zigzag)
     .revised_plan(Costs { edges: [0, 0, 0] }, [[0, 3], [1, 2]], each(-1, 1)) fails TooFewMachines {
       needed: 2,
@@ -133,14 +125,14 @@ test "too few machines are still refused" {
     }
 }
 
-test "a saving of 1 counts, in a total that's too large for an Int" {
+test "a saving of 1 replaces a current plan, even in a total that's too large for an Int" {
   (dag, most) = (Dag.new(4, square), Int.max_value())
   costs = Costs { edges: [most, most, most - 1, most] }
   expect replaced(dag, costs, [[0, 2], [1, 3]]).total == 18446744073709551613
   expect kept(dag, costs, [[0, 3], [1, 2]]).total == 18446744073709551613
 }
 
-test "README's example" {
+test "README's current plan is kept at equal costs, and replaced when it's dearer" {
   dag = Dag.new(4, square)
   current: List<List<Int>> = [[1, 3], [0, 2]]
   expect kept(dag, Costs { edges: [1, 1, 1, 1] }, current).machines == [[0, 2], [1, 3]]
@@ -158,7 +150,7 @@ fn check_revision(timetable: Timetable, totals: [i128?], current: [List<Int>], a
       and roster.machines.size <= allowed
       and roster.total <= least {
     plan = kept(dag, costs, current, available)
-    expect plan.machines == roster.machines and routes_of(plan) == roster.routes
+    expect plan.machines == roster.machines and routes_by_job(plan) == roster.routes
     check_plan(timetable, :strict, available, plan)
   } else {
     _ = replaced(dag, costs, current, available)
@@ -193,7 +185,7 @@ fn check_every_current_plan(edit rng: random.Rng, timetable: Timetable) {
   }
 }
 
-test "every current plan for every graph of up to four jobs, against the model" {
+test "every current plan for up to four jobs is kept or replaced as the model says" {
   var rng = random.new(2)
   spread = each(Spread.all)
   for sample in model.all_samples(each(0..=4)) {
@@ -201,7 +193,7 @@ test "every current plan for every graph of up to four jobs, against the model" 
   }
 }
 
-test "every current plan for small random graphs, against the model" (seed: u32, spread: Spread) {
+test "revisions for small random graphs match the model" (seed: u32, spread: Spread) {
   var rng = random.new(seed)
   sample = model.random_sample(edit rng, 7)
   check_every_current_plan(edit rng, plan_model.random_timetable(edit rng, sample, spread))
