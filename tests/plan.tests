@@ -1,9 +1,7 @@
 import chains { Bottleneck, Costs, Dag, Mode, Plan, Prices, TooFewMachines }
 import random
-import sim
-import tasks
 import ./model
-import ./plan_helpers { check_plan, request, routes_by_job, square, zigzag }
+import ./plan_helpers { check_plan, request, routes_by_job, square, three_branches, zigzag }
 import ./plan_model { Spread, Timetable }
 
 test "the cheapest edge isn't always part of the cheapest plan" {
@@ -34,6 +32,16 @@ test "two machines are too few for a crossing in the stricter mode, and the refu
   bottleneck = Bottleneck { nodes: [0, 1, 3, 4], predecessors: [2] }
   expect error == TooFewMachines { needed: 3, evidence: :bottleneck(bottleneck) }
   expect "{error}" == "too few machines are available, since the jobs need 3"
+}
+
+test "two machines are too few for three branches, and each mode gives its own evidence" {
+  (dag, costs) = (Dag.new(4, three_branches), Costs { edges: [1, 1, 1] })
+  ordinary = refusal(dag, costs, :ordinary, 2)
+  expect ordinary == TooFewMachines { needed: 3, evidence: :unordered([1, 2, 3]) }
+
+  strict = refusal(dag, costs, :strict, 2)
+  bottleneck = Bottleneck { nodes: [0, 1, 2, 3], predecessors: [0] }
+  expect strict == TooFewMachines { needed: 3, evidence: :bottleneck(bottleneck) }
 }
 
 test "a repeated edge has its own cost, and a route can beat a direct edge" {
@@ -99,6 +107,52 @@ test "a plan takes edges whose costs are negative" {
   expect plan.machines == [[0, 1, 2]] and plan.total == -10
 }
 
+// Jobs 0 and 1 lead to a bridge from job 2 to job 3, which leads to jobs 4 and 5.
+const bridge: List<(Int, Int)> = [(0, 2), (1, 2), (2, 3), (3, 4), (3, 5)]
+
+fn crossings_of_bridge(plan: Plan) -> Int { routes_by_job(plan).join([]).count(edge => edge == 2) }
+
+test "an edge with a negative cost pays each machine that travels it" {
+  (dag, costs) = (Dag.new(6, bridge), Costs { edges: [1, 1, -10, 1, 1] })
+  fewest = dag.cheapest_plan(costs)
+  expect fewest.machines.size == 2 and crossings_of_bridge(fewest) == 2 and fewest.total == -16
+
+  spare = dag.cheapest_plan(costs, available: 6)
+  expect spare.machines.size == 3 and crossings_of_bridge(spare) == 3 and spare.total == -26
+}
+
+test "in the stricter mode, an edge with a negative cost pays only one machine" {
+  (dag, costs) = (Dag.new(6, bridge), Costs { edges: [1, 1, -10, 1, 1] })
+  fewest = dag.cheapest_plan(costs, :strict)
+  expect fewest.machines.size == 3 and fewest.total == -8
+
+  spare = dag.cheapest_plan(costs, :strict, available: 6)
+  expect spare.machines.size == 5 and spare.total == -10
+}
+
+test "a plan's order, costs and routes go by the jobs' numbers, even if edges lead downward" {
+  costs = Costs { edges: [5, 7], starts: [100, 100, 1, 2], ends: [10, 20, 100, 100] }
+  plan = Dag.new(4, [(3, 1), (2, 0)]).cheapest_plan(costs, each(Mode.all))
+  expect plan.machines == [[2, 0], [3, 1]] and routes_by_job(plan) == [[], [], [1], [0]]
+  expect plan.machine_costs == [18, 27] and plan.total == 45
+}
+
+test "a machine's cost that's too far below zero for an Int is exact" {
+  lowest = List.filled(3, -9223372036854775808)
+  costs = Costs { edges: [], starts: lowest, ends: lowest }
+  plan = Dag.new(3, []).cheapest_plan(costs, each(Mode.all))
+  expect plan.machine_costs == List<i128>.filled(3, -18446744073709551616)
+  expect plan.total == -55340232221128654848
+}
+
+test "costs fit a graph just when each list that's given has the right length" {
+  dag = Dag.new(2, [(0, 1)])
+  expect Costs { edges: [1] }.fits(dag) and Costs { edges: [1], ends: [2, 3] }.fits(dag)
+  expect not Costs { edges: [] }.fits(dag)
+  expect not Costs { edges: [1], starts: [] }.fits(dag)
+  expect not Costs { edges: [1], ends: [2, 3, 4] }.fits(dag)
+}
+
 test "no jobs need no machines" {
   choices: List<Int?> = [none, 0, 1]
   plan = Dag.new(0, []).cheapest_plan(Costs { edges: [] }, each(Mode.all), each(choices))
@@ -120,22 +174,6 @@ test "README's cheapest plan has the prices that its worked example checks" {
 
   strict = dag.cheapest_plan(costs, :strict, available: 4)
   expect strict.machines == [[0, 2, 3], [1], [4]] and strict.total == 16
-}
-
-fn panics(costs: Costs) -> Bool {
-  dag = Dag.new(2, [(0, 1)])
-  _ = tasks.isolated(() => dag.cheapest_plan(costs)) catch tasks.StopReport(_) { return true }
-  false
-}
-
-test "a plan with a list of costs of the wrong length panics" {
-  expect not panics(Costs { edges: [1], starts: [2, 3], ends: [4, 5] })
-
-  sim.allow_panics(3)
-  expect panics(Costs { edges: List.filled(each(0, 2), 1) })
-
-  wrong = List.filled(each(0, 1, 3), 1)
-  expect panics(Costs { edges: [1], starts: wrong }) and panics(Costs { edges: [1], ends: wrong })
 }
 
 fn checked_plan(timetable: Timetable, mode: Mode, available: Int?) -> Plan {

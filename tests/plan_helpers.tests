@@ -9,6 +9,9 @@ pub const square: List<(Int, Int)> = [(0, 2), (0, 3), (1, 2), (1, 3)]
 // Two machines can only do these four jobs if neither takes the first edge.
 pub const zigzag: List<(Int, Int)> = [(0, 2), (0, 3), (1, 2)]
 
+// Job 0 can be followed by any one of the other three.
+pub const three_branches: List<(Int, Int)> = [(0, 1), (0, 2), (0, 3)]
+
 // The route after job 0, the route after job 1, and so on.
 pub fn routes_by_job(plan: Plan) -> List<List<Int>> {
   List.filled_by(plan.job_count, job => plan.route_after(job))

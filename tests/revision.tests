@@ -1,7 +1,7 @@
-import chains { Costs, Dag, Plan, TooFewMachines }
+import chains { Bottleneck, Costs, Dag, Plan, TooFewMachines }
 import random
 import ./model
-import ./plan_helpers { check_plan, request, routes_by_job, square, zigzag }
+import ./plan_helpers { check_plan, request, routes_by_job, square, three_branches, zigzag }
 import ./plan_model { Spread, Timetable }
 
 fn kept(dag: Dag, costs: Costs, current: [List<Int>], available: Int? = none) -> Plan {
@@ -75,6 +75,22 @@ test "a kept plan takes the earliest of the cheapest edges" {
   expect routes_by_job(plan) == [[4], [3], [], []] and plan.total == 2
 }
 
+const repeated_edge: List<(Int, Int)> = [(0, 1), (0, 1), (0, 1)]
+
+test "a current plan is kept over a spare machine if its cheapest edge pays" {
+  plan = kept(Dag.new(2, repeated_edge), Costs { edges: [5, -3, -3] }, [[0, 1]], available: 2)
+  expect plan.route_after(0) == [1] and plan.total == -3
+}
+
+test "a current plan whose cheapest edge costs money is only replaced if a machine is spare" {
+  (dag, costs) = (Dag.new(2, repeated_edge), Costs { edges: [5, 1, 1] })
+  spare = replaced(dag, costs, [[0, 1]], available: 2)
+  expect spare.machines == [[0], [1]] and spare.total == 0
+
+  fewest = kept(dag, costs, [[0, 1]])
+  expect fewest.route_after(0) == [1] and fewest.total == 1
+}
+
 test "start costs count toward whether a current plan is kept" {
   dag = Dag.new(3, [(0, 1), (0, 2)])
   plan = replaced(dag, Costs { edges: [1, 1], starts: [0, 50, 70] }, [[0, 1], [2]])
@@ -123,6 +139,17 @@ test "a revision for too few machines is refused" {
       needed: 2,
       ..,
     }
+}
+
+test "an out-of-date plan with too few machines available gets the stricter mode's refusal" {
+  (dag, costs) = (Dag.new(4, three_branches), Costs { edges: [1, 1, 1] })
+  _ = dag.revised_plan(costs, [[0, 9]], available: 2) catch error {
+    bottleneck = Bottleneck { nodes: [0, 1, 2, 3], predecessors: [0] }
+    expect error == TooFewMachines { needed: 3, evidence: :bottleneck(bottleneck) }
+    return
+  }
+
+  panic("it wasn't refused")
 }
 
 test "a saving of 1 replaces a current plan, even in a total that's too large for an Int" {
