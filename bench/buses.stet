@@ -38,13 +38,3 @@ pub fn timetable(size: Size) -> (Shape, Costs) {
   ends = trips.map(trip => drive(trip.to, depot))
   (Shape { node_count: size, edges }, Costs { edges: edge_costs, starts, ends })
 }
-
-// Costs for any graph, which are all between two bounds.
-pub fn random_costs(shape: Shape, lowest: Int, highest: Int) -> Costs {
-  var rng = random.new(10)
-  Costs {
-    edges: shape.edges.map(_ => rng.between(lowest, highest)),
-    starts: List.filled_by(shape.node_count, _ => rng.between(lowest, highest)),
-    ends: List.filled_by(shape.node_count, _ => rng.between(lowest, highest)),
-  }
-}

@@ -3,6 +3,7 @@
 
 import chains { Costs, Dag, Mode }
 import ./buses
+import ./requests { fewest_machines, random_costs }
 import ./shapes { Shape }
 
 fn main() -> u8 {
@@ -35,10 +36,10 @@ fn main() -> u8 {
 }
 
 fn time_shape(name: Str, shape: Shape) {
-  time_plans("{name}, positive", shape, buses.random_costs(shape, 0, 1000))
-  time_plans("{name}, huge", shape, buses.random_costs(shape, -(1 << 61), 1 << 61))
-  time_plans("{name}, negative", shape, buses.random_costs(shape, -1000, 0))
-  time_plans("{name}, zero", shape, buses.random_costs(shape, 0, 0))
+  time_plans("{name}, positive", shape, random_costs(shape, 0, 1000))
+  time_plans("{name}, huge", shape, random_costs(shape, -(1 << 61), 1 << 61))
+  time_plans("{name}, negative", shape, random_costs(shape, -1000, 0))
+  time_plans("{name}, zero", shape, random_costs(shape, 0, 0))
 }
 
 fn time_plans(name: Str, shape: Shape, costs: Costs) {
@@ -46,8 +47,8 @@ fn time_plans(name: Str, shape: Shape, costs: Costs) {
   var row = "{name.pad_end(24)}{"{shape.edges.size}".pad_start(8)} edges"
   for mode in Mode.all {
     row += mode.name.pad_start(10)
-    fewest = if mode == :strict { dag.fewest_paths().paths } else { dag.fewest_chains().chains }
-    for available in [fewest.size, fewest.size + fewest.size.ceil_div(10), shape.node_count] {
+    fewest = fewest_machines(dag, mode)
+    for available in [fewest, fewest + fewest.ceil_div(10), shape.node_count] {
       start = Clock.monotonic()
       _ = dag.cheapest_plan(costs, mode, available)
       row += "{(Clock.monotonic() - start).ms()}".pad_start(7)

@@ -3,24 +3,20 @@
 
 import chains { Dag }
 import random
-import tasks
 import ../bench/shapes { Shape }
+import ./support/checks { Limits }
 
 // Each small stride divides the number of sources, which is a sixth of this.
 const size = 216_000
 
 // Each ladder takes a few seconds at most. In quadratic time, one takes over a minute.
-const time_limit = 40s
+const limits = Limits { time: 40s }
 
 // A chain from each source to a sink covers all but the second rail, which takes as many more as
 // its stride. The sinks and the last nodes of that rail are unordered, so fewer won't do.
 fn check(name: Str, ladder: Shape, second_stride: Int) {
   dag = Dag.new(ladder.node_count, ladder.edges)
-  limits = tasks.Limits { cpu: :total(time_limit) }
-  cover = tasks.isolated(limits: limits, () => dag.fewest_chains()) catch tasks.StopReport(report) {
-    panic("{name}: {report}")
-  }
-
+  cover = limits.run(name, () => dag.fewest_chains())
   if cover.chains.size != size / 6 + second_stride { panic("{name}: wrong number of chains") }
 }
 

@@ -1,32 +1,17 @@
 // Runs cheapest_plan on 1,000 trips and on 20,000 jobs, with limits on its time and its memory.
 
-import chains { Costs, Dag, Mode, Plan }
+import chains { Costs, Dag, Mode }
 import graph
-import tasks
 import ../bench/buses
+import ../bench/requests { fewest_machines, random_costs }
 import ../bench/shapes { Shape }
+import ./support/checks { Limits, check_totals }
 
 const size = 20_000
 
-// The slowest of these takes a few seconds, and most take less than one.
-const time_limit = 90s
-
-// A table of every two jobs wouldn't fit in this, and nor would a list of every route.
-const memory_limit = 150_000_000
-
-fn plan_for(name: Str, shape: Shape, costs: Costs, mode: Mode, available: Int? = none) -> Plan {
-  dag = Dag.new(shape.node_count, shape.edges)
-  limits = tasks.Limits { cpu: :total(time_limit), memory: memory_limit }
-  tasks.isolated(limits: limits, () => dag.cheapest_plan(costs, mode, available)) catch error {
-    panic("{name}: {error}")
-  }
-}
-
-fn check(name: Str, plan: Plan, machines: Int, total: i128) {
-  if plan.machines.size != machines or plan.total != total {
-    panic("{name}: found {plan.machines.size} machines, which cost {plan.total}")
-  }
-}
+// The slowest of these takes a few seconds, and most take less than one. A table of every two jobs
+// wouldn't fit in this memory, and nor would a list of every route.
+const limits = Limits { time: 90s, memory: 150_000_000 }
 
 // The stricter mode's fewest machines and least total, according to the graph package's solver.
 // Each edge that's taken saves a machine, along with an end cost and a start cost.
@@ -53,10 +38,11 @@ fn check_timetable() {
   (shape, costs) = buses.timetable(1000)
   if shape.edges.size < 450_000 { panic("the timetable is too small") }
   (machines, total) = by_matching(shape, costs)
-  check("strict timetable", plan_for("strict timetable", shape, costs, :strict), machines, total)
+  strict = limits.plan("strict timetable", shape, costs, :strict)
+  check_totals("strict timetable", strict, machines, total)
 
   // A bus that can pass a trip could also have gone straight on, so passing saves no buses.
-  plan = plan_for("timetable", shape, costs, :ordinary)
+  plan = limits.plan("timetable", shape, costs, :ordinary)
   if plan.machines.size != machines or plan.total > total { panic("timetable: the wrong plan") }
 }
 
@@ -64,8 +50,8 @@ fn check_timetable() {
 fn check_hourglass() {
   shape = shapes.hourglass(size, 1)
   (third, most) = (size / 3, Int.max_value())
-  plan = plan_for("hourglass", shape, Costs { edges: shape.edges.map(_ => most) }, :ordinary)
-  check("hourglass", plan, third, i128(most) * third * (third + 1))
+  plan = limits.plan("hourglass", shape, Costs { edges: shape.edges.map(_ => most) }, :ordinary)
+  check_totals("hourglass", plan, third, i128(most) * third * (third + 1))
   for jobs in plan.machines {
     if jobs.sum(job => plan.route_after(job).size) != third + 1 { panic("hourglass: wrong route") }
   }
@@ -75,8 +61,9 @@ fn check_hourglass() {
 // path to one in the second.
 fn check_paying_path() {
   shape = shapes.path(size)
-  plan = plan_for("paying path", shape, Costs { edges: shape.edges.map(_ => -1) }, :ordinary, size)
-  check("paying path", plan, size / 2, -(size / 2) * (size / 2))
+  costs = Costs { edges: shape.edges.map(_ => -1) }
+  plan = limits.plan("paying path", shape, costs, :ordinary, size)
+  check_totals("paying path", plan, size / 2, -(size / 2) * (size / 2))
 }
 
 // These have 100,000 edges. With no costs every plan ties, so spare machines have to stay idle.
@@ -84,12 +71,12 @@ fn check_random(name: Str, shape: Shape) {
   scrambled = shape.scrambled(shape.random_labels())
   dag = Dag.new(scrambled.node_count, scrambled.edges)
   for mode in Mode.all {
-    fewest = if mode == :strict { dag.fewest_paths().paths } else { dag.fewest_chains().chains }
-    free = plan_for(name, scrambled, buses.random_costs(scrambled, 0, 0), mode, size)
-    check("free {name}", free, fewest.size, 0)
+    fewest = fewest_machines(dag, mode)
+    free = limits.plan(name, scrambled, random_costs(scrambled, 0, 0), mode, size)
+    check_totals("free {name}", free, fewest, 0)
 
-    plan = plan_for(name, scrambled, buses.random_costs(scrambled, -100, 1000), mode)
-    if plan.machines.size != fewest.size { panic("{name}: the wrong number of machines") }
+    plan = limits.plan(name, scrambled, random_costs(scrambled, -100, 1000), mode)
+    if plan.machines.size != fewest { panic("{name}: the wrong number of machines") }
   }
 }
 

@@ -1,9 +1,10 @@
 // Runs revised_plan on large graphs, and compares its time with that of cheapest_plan.
 
 import chains { Costs, Dag }
-import tasks
 import ../bench/buses
+import ../bench/requests { random_costs }
 import ../bench/shapes { Shape }
+import ./support/checks { Limits }
 
 // Planning again after an edge that no machine used has gone must leave the roster as it was.
 fn check_kept(name: Str, shape: Shape, costs: Costs) {
@@ -20,12 +21,9 @@ fn check_kept(name: Str, shape: Shape, costs: Costs) {
   usual_time = Clock.monotonic() - start
 
   // This is loose enough for a busy machine, but not for a search of the edges at every job.
-  limits = tasks.Limits { cpu: :total(usual_time * 3 + 1s) }
+  limits = Limits { time: usual_time * 3 + 1s }
   current = first.machines.reversed()
-  revision = tasks.isolated(limits: limits, () => dag.revised_plan(fewer, current)) catch error {
-    panic("{name}: {error}")
-  }
-
+  revision = limits.run(name, () => dag.revised_plan(fewer, current))
   if not revision.is_kept { panic("{name}: the plan wasn't kept") }
   if revision.plan.machines != first.machines or revision.plan.total != first.total {
     panic("{name}: the plan changed")
@@ -39,14 +37,14 @@ fn main() {
   }
 
   band = shapes.band(20_000, 20_000, 5)
-  check_kept("random", band, buses.random_costs(band, 0, 1000))
+  check_kept("random", band, random_costs(band, 0, 1000))
 
   // One machine does every job here, and each edge is there twice.
   path = shapes.path(20_000)
   doubled = Shape { ..path, edges: path.edges + path.edges }
-  check_kept("path", doubled, buses.random_costs(doubled, 0, 1000))
+  check_kept("path", doubled, random_costs(doubled, 0, 1000))
 
   // Here nearly every job has a machine to itself.
   sparse = Shape { node_count: 200_000, edges: [(0, 1), (0, 2)] }
-  check_kept("sparse", sparse, buses.random_costs(sparse, 0, 1000))
+  check_kept("sparse", sparse, random_costs(sparse, 0, 1000))
 }

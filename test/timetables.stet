@@ -1,30 +1,11 @@
 // Plans regular timetables, two shifts, a depot and separate parts, all with known answers.
 
-import chains { Costs, Dag, Mode, Plan }
-import tasks
+import chains { Costs, Dag, Mode }
 import ../bench/shapes { Shape }
+import ./support/checks { Limits, check_machines, check_totals }
 
 // The owner's limit for each request. The slowest takes about a second.
-const time_limit = 10s
-
-fn plan_for(name: Str, shape: Shape, costs: Costs, mode: Mode, available: Int? = none) -> Plan {
-  dag = Dag.new(shape.node_count, shape.edges)
-  limits = tasks.Limits { cpu: :total(time_limit) }
-  tasks.isolated(limits: limits, () => dag.cheapest_plan(costs, mode, available)) catch error {
-    panic("{name}: {error}")
-  }
-}
-
-fn check_size(name: Str, plan: Plan, machine_count: Int, total: i128) {
-  if plan.machines.size != machine_count or plan.total != total {
-    panic("{name}: found {plan.machines.size} machines, which cost {plan.total}")
-  }
-}
-
-fn check(name: Str, plan: Plan, machines: [List<Int>], total: i128) {
-  check_size(name, plan, machines.size, total)
-  if plan.machines != machines { panic("{name}: the machines have the wrong jobs") }
-}
+const limits = Limits { time: 10s }
 
 // Each edge costs 1.
 fn even_costs(shape: Shape) -> Costs { Costs { edges: shape.edges.map(_ => 1) } }
@@ -44,18 +25,16 @@ fn check_short_waits() {
   (name, shape, machines) = ("steps 1 to 5", shapes.steps(80_000, 1, 5), in_turn(80_000, 1))
   costs = even_costs(shape)
   for mode in Mode.all {
-    check(name, plan_for(name, shape, costs, mode), machines, 79_999)
+    plan = limits.plan(name, shape, costs, mode)
+    check_machines(name, plan, machines, 79_999)
   }
 
-  check(name, plan_for(name, shape, with_start_costs(shape), :strict, 80_000), machines, 80_999)
+  spare = limits.plan(name, shape, with_start_costs(shape), :strict, 80_000)
+  check_machines(name, spare, machines, 80_999)
 
   dag = Dag.new(shape.node_count, shape.edges)
-  limits = tasks.Limits { cpu: :total(time_limit) }
-  revision = tasks.isolated(limits: limits, () => dag.revised_plan(costs, machines)) catch error {
-    panic("{name}: {error}")
-  }
-
-  check(name, revision.plan, machines, 79_999)
+  revision = limits.run(name, () => dag.revised_plan(costs, machines))
+  check_machines(name, revision.plan, machines, 79_999)
   if not revision.is_kept { panic("{name}: the plan wasn't kept") }
 }
 
@@ -63,42 +42,49 @@ fn check_short_waits() {
 fn check_paying_edges() {
   (name, shape) = ("paying edges", shapes.steps(80_000, 1, 5))
   costs = Costs { edges: shape.edges.map(_ => -1) }
-  check(name, plan_for(name, shape, costs, :ordinary), in_turn(80_000, 1), -79_999)
+  plan = limits.plan(name, shape, costs, :ordinary)
+  check_machines(name, plan, in_turn(80_000, 1), -79_999)
 }
 
 fn check_long_waits() {
   (name, shape) = ("steps 1 to 50", shapes.steps(20_000, 1, 50))
-  check(name, plan_for(name, shape, even_costs(shape), :strict), in_turn(20_000, 1), 19_999)
+  plan = limits.plan(name, shape, even_costs(shape), :strict)
+  check_machines(name, plan, in_turn(20_000, 1), 19_999)
 }
 
 fn check_long_jobs() {
   (name, shape) = ("steps 20 to 39", shapes.steps(20_000, 20, 39))
   costs = Costs { edges: shape.edges.map(((from, to)) => from * to % 97) }
-  check(name, plan_for(name, shape, costs, :strict), in_turn(20_000, 20), 998_961)
+  plan = limits.plan(name, shape, costs, :strict)
+  check_machines(name, plan, in_turn(20_000, 20), 998_961)
 }
 
 fn check_two_shifts() {
   (name, shape) = ("two shifts", shapes.two_shifts(80_000, 5))
   for mode in Mode.all {
-    check(name, plan_for(name, shape, even_costs(shape), mode), in_turn(80_000, 40_000), 40_000)
+    plan = limits.plan(name, shape, even_costs(shape), mode)
+    check_machines(name, plan, in_turn(80_000, 40_000), 40_000)
   }
 
   costs = Costs { edges: shape.edges.map(((from, to)) => if to == 40_000 + from { 2 } else { 1 }) }
-  check_size(name, plan_for(name, shape, costs, :strict, 40_001), 40_001, 39_999)
+  spare = limits.plan(name, shape, costs, :strict, 40_001)
+  check_totals(name, spare, 40_001, 39_999)
 }
 
 fn check_open_shifts() {
   (name, shape) = ("two shifts with any wait", shapes.two_shifts(8000, 4000))
   costs = Costs { edges: shape.edges.map(_ => 0) }
-  check(name, plan_for(name, shape, costs, :strict), in_turn(8000, 4000), 0)
+  plan = limits.plan(name, shape, costs, :strict)
+  check_machines(name, plan, in_turn(8000, 4000), 0)
 }
 
 fn check_depot() {
   (name, shape) = ("depot", shapes.hub(80_001))
-  check_size(name, plan_for(name, shape, even_costs(shape), :ordinary), 40_000, 80_000)
+  plan = limits.plan(name, shape, even_costs(shape), :ordinary)
+  check_totals(name, plan, 40_000, 80_000)
 
-  plan = plan_for(name, shape, with_start_costs(shape), :ordinary, 80_001)
-  check_size(name, plan, 40_000, 40_080_000)
+  spare = limits.plan(name, shape, with_start_costs(shape), :ordinary, 80_001)
+  check_totals(name, spare, 40_000, 40_080_000)
 }
 
 fn check_groups() {
@@ -111,18 +97,21 @@ fn check_groups() {
     machines.push([first + 1, first + 2])
   }
 
-  check(name, plan_for(name, shape, costs, :strict), machines, 800_000)
+  plan = limits.plan(name, shape, costs, :strict)
+  check_machines(name, plan, machines, 800_000)
 }
 
 fn check_rounds() {
   (name, shape) = ("rounds of ten", shapes.path(10).repeated(80_000))
   machines = List.filled_by(80_000, round => List.filled_by(10, job => 10 * round + job))
-  check(name, plan_for(name, shape, even_costs(shape), :strict), machines, 720_000)
+  plan = limits.plan(name, shape, even_costs(shape), :strict)
+  check_machines(name, plan, machines, 720_000)
 }
 
 fn check_no_edges() {
   (name, shape) = ("no edges", Shape { node_count: 1_000_000, edges: [] })
-  check(name, plan_for(name, shape, even_costs(shape), :strict), in_turn(1_000_000, 1_000_000), 0)
+  plan = limits.plan(name, shape, even_costs(shape), :strict)
+  check_machines(name, plan, in_turn(1_000_000, 1_000_000), 0)
 }
 
 fn main() {

@@ -3,13 +3,13 @@
 
 import chains { Dag }
 import random
-import tasks
 import ../bench/shapes { Shape }
+import ./support/checks { Limits }
 
 data Case { shape: Shape, weights: List<Int>, expected: i128 }
 
 // Each case takes a few seconds at most. In quadratic time, a deep one takes many minutes.
-const time_limit = 60s
+const limits = Limits { time: 60s }
 
 // Checks a case with its nodes and edges in a random order.
 fn check(name: Str, case: Case) {
@@ -25,14 +25,7 @@ fn check(name: Str, case: Case) {
 
 fn check_as_given(name: Str, case: Case) {
   dag = Dag.new(case.shape.node_count, case.shape.edges)
-  limits = tasks.Limits { cpu: :total(time_limit) }
-  found = tasks.isolated(
-    limits: limits,
-    () => dag.heaviest_unordered(case.weights).weight,
-  ) catch tasks.StopReport(report) {
-    panic("{name}: {report}")
-  }
-
+  found = limits.run(name, () => dag.heaviest_unordered(case.weights).weight)
   if found != case.expected { panic("{name}: expected {case.expected}, but found {found}") }
 }
 

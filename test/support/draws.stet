@@ -2,16 +2,20 @@
 // whatever its costs, its mode, its spare machines and the order of its jobs and edges.
 //
 // cheapest_plan checks its own answer by the prices, so a plan that comes back is the cheapest.
+//
+// All the draws together take over a minute in the tests' build, which is too long for one script.
+// So test/drawn_parts.stet runs the separate parts, and test/drawn_timetables.stet runs the rest.
 
 import chains { Costs, Dag, Mode }
 import random
-import tasks
-import ./shapes { Shape }
+import ../../bench/requests { fewest_machines }
+import ../../bench/shapes { Shape }
+import ./checks { Limits }
 
 pub type Kind = timetable | two_shifts | depot | separate_parts
 
 // The slowest takes about 7 s, and most take less than 1.
-const time_limit = 30s
+const limits = Limits { time: 30s }
 
 const draws_of_each_kind = 8
 
@@ -55,32 +59,20 @@ fn draw_costs(edit rng: random.Rng, shape: Shape) -> Costs {
   costs
 }
 
-fn is_planned_in_time(kind: Kind, seed: Int) -> Bool {
+fn check_draw(kind: Kind, seed: Int) {
   var rng = random.new(seed), shape = draw_shape(edit rng, kind).reordered(edit rng)
   if rng.below(3) == 0 { shape = shape.scrambled(shape.random_labels()) }
   (dag, costs) = (Dag.new(shape.node_count, shape.edges), draw_costs(edit rng, shape))
 
   // Any eight seeds in a row have both modes, with no spare machines, one, a tenth more and plenty.
   mode = Mode.all[seed % 2]
-  fewest = if mode == :strict { dag.fewest_paths().paths } else { dag.fewest_chains().chains }
-  available = fewest.size + [0, 1, fewest.size.ceil_div(10), shape.node_count][seed / 2 % 4]
-
-  limits = tasks.Limits { cpu: :total(time_limit) }
-  _ = tasks.isolated(limits: limits, () => dag.cheapest_plan(costs, mode, available)) catch error {
-    Log.line("{kind}, draw {seed}: {error}")
-    return false
-  }
-
-  true
+  fewest = fewest_machines(dag, mode)
+  available = fewest + [0, 1, fewest.ceil_div(10), shape.node_count][seed / 2 % 4]
+  _ = limits.run("{kind}, draw {seed}", () => dag.cheapest_plan(costs, mode, available))
 }
 
 pub fn check(kinds: [Kind]) {
-  var failures = 0
   for kind in kinds {
-    for draw in 0..draws_of_each_kind {
-      if not is_planned_in_time(kind, Int(kind) * draws_of_each_kind + draw) { failures += 1 }
-    }
+    for draw in 0..draws_of_each_kind { check_draw(kind, Int(kind) * draws_of_each_kind + draw) }
   }
-
-  if failures > 0 { panic("{failures} requests got no plan in time") }
 }
