@@ -1,20 +1,27 @@
 // Covers an acyclic graph with the fewest chains, and finds the largest or the heaviest set of
 // nodes of which none reaches another. Given costs, it finds the cheapest plan for the machines.
+//
+// Each search is turned into a flow problem, for one of two modules that know nothing of jobs:
+// - max_flow finds the fewest machines and the unordered sets. It's proved, so its answers are used
+//   as they are.
+// - min_cost_flow finds the cheapest plan. It isn't proved, so its answers are only proposals, and
+//   each one is checked.
 
 pub module
 
-part dag, sorting, network, unordered, cover, paths
-part plan, costs, prices, fleet, routes, revision
-part proofs/sorting, proofs/reach, proofs/weight, proofs/counting
-part proofs/traffic
-part proofs/machines
-part proofs/starts
-part proofs/routes
-part proofs/floor
-part proofs/partition
-part proofs/revision
+// The graph.
+part dag, sorting
+
+// The searches that use max_flow.
+part cover, paths, unordered, max_flow_problem
+
+// The plans, which use min_cost_flow.
+part plan, revision, costs, prices, routes, min_cost_problem
+
+part proofs/counting, proofs/floor, proofs/machines, proofs/partition, proofs/reach
+part proofs/revision, proofs/routes, proofs/sorting, proofs/starts, proofs/traffic, proofs/weight
 
 import graph
+import ./max_flow/max_flow
+import ./min_cost_flow/min_cost_flow { Arc }
 import ./proofs/flow { inflow, outflow }
-import ./scaling { Arc }
-import ./transport

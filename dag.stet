@@ -2,7 +2,7 @@
 
 part of chains
 
-// The solver's network has two vertices for each node, and an arc for each node and each edge.
+// The maximum flow problem has two vertices for each node, and an arc for each node and each edge.
 // The graph package holds 2^30 of each.
 pub const max_nodes = 1 << 29
 pub const max_edges = 1 << 29

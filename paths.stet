@@ -57,7 +57,7 @@ pub fn Dag.fewest_paths(self) -> PathCover {
 
   // No arc passes through a node, so this is a maximum matching of exits to entrances.
   needs = List.filled(@node_count, 1)
-  routing = transport.route(@balances(needs), @edge_arcs())
+  routing = max_flow.route(@balances(needs), @edge_arcs())
   is_member = List.filled_by(@node_count, node => routing.leads_to_demand[@entrance(node)])
 
   // The nodes that have sent their one machine to a member, and could have sent more.
@@ -76,7 +76,7 @@ pub fn Dag.fewest_paths(self) -> PathCover {
   PathCover { paths, bottleneck }
 }
 
-// Returns the node that each one directly follows, if any. The solver may leave spare machines at a
+// Returns the node that each one directly follows, if any. max_flow may leave spare machines at a
 // node's entrance, and then any of them will do.
 fn Dag.direct_previous_jobs(self, flows: [i128]) -> List<Int?> {
   proved require flows.size == @edges.size, every flow in flows { flow >= 0 }

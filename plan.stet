@@ -124,7 +124,7 @@ pub fn Dag.cheapest_plan(self, costs: Costs, mode: Mode = :ordinary, available: 
 
   Proposal { routes, prices, tie_prices } = @propose(costs, mode, limit)
   machines = @link_up(@previous_along(routes))
-  if machines.size > limit { panic("the solver's plan has too many machines") }
+  if machines.size > limit { panic("the proposed plan has too many machines") }
 
   var machine_costs = List<i128>(), total: i128 = 0
   for at, jobs in machines {
@@ -142,12 +142,12 @@ pub fn Dag.cheapest_plan(self, costs: Costs, mode: Mode = :ordinary, available: 
   // If no number was given, the plan has just as many machines as the limit.
   proof obstacle_holds(self, mode, need, machines, routes.listed())
   if total != @checked_floor(costs, mode, prices, limit) {
-    panic("the solver's plan isn't the cheapest")
+    panic("the proposed plan isn't the cheapest")
   }
 
   // With a positive fee, the floor is higher for fewer machines.
   if tie_prices.fee <= 0 or total != @checked_floor(costs, mode, tie_prices, machines.size) {
-    panic("the solver's plan has a machine that saves nothing")
+    panic("the proposed plan has a machine that saves nothing")
   }
 
   proof check_rules_out_cheaper_plans(self, costs, mode, prices, limit, total)
@@ -192,7 +192,7 @@ fn Dag.previous_along(self, routes: Routes) -> List<Int?> {
 
     edge = routes.after(job).last() else continue
     next = @edges[edge].1
-    if @ranks[next] <= @ranks[job] { panic("the solver's route leads backward") }
+    if @ranks[next] <= @ranks[job] { panic("the proposed route leads backward") }
     previous_jobs[next] = job
   }
 
@@ -205,7 +205,7 @@ fn Dag.checked_cost(self, costs: Costs, mode: Mode, jobs: [Int], routes: Routes)
   claim result == costs.of_machine(jobs, routes.listed())
 
   last = jobs[jobs.size - 1]
-  if not routes.after(last).is_empty() { panic("the solver's machine goes on after its last job") }
+  if not routes.after(last).is_empty() { panic("the proposed machine goes on after its last job") }
 
   var cost = i128(costs.start(jobs[0])) + costs.end(last)
   for at in 1..jobs.size {
@@ -238,12 +238,12 @@ fn Dag.checked_route_cost(
   for at, edge in route {
     invariant if at == 0 { node == from } else { @is_route(:ordinary, from, node, route[..at]) }
 
-    if @edges[edge].0 != node { panic("the solver's route has a gap") }
+    if @edges[edge].0 != node { panic("the proposed route has a gap") }
     node = @edges[edge].1
     cost += costs.edges[edge]
   }
 
-  if route.is_empty() or node != to { panic("the solver's route doesn't lead to the next job") }
-  if mode == :strict and route.size > 1 { panic("the solver's route isn't direct") }
+  if route.is_empty() or node != to { panic("the proposed route doesn't lead to the next job") }
+  if mode == :strict and route.size > 1 { panic("the proposed route isn't direct") }
   cost
 }

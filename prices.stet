@@ -67,9 +67,11 @@ fn Dag.checked_floor(self, costs: Costs, mode: Mode, prices: Prices, limit: Int)
   claim @passes_check(costs, mode, prices, limit, result)
 
   Prices { arriving, leaving, fee } = prices
-  if fee < 0 { panic("the solver's fee is negative") }
+  if fee < 0 { panic("the proposed fee is negative") }
   for edge, (from, to) in @edges {
-    if arriving[to] - leaving[from] > costs.edges[edge] { panic("the solver missed a cheap edge") }
+    if arriving[to] - leaving[from] > costs.edges[edge] {
+      panic("the proposed prices miss a cheap edge")
+    }
   }
 
   var floor = -fee * limit
@@ -77,7 +79,7 @@ fn Dag.checked_floor(self, costs: Costs, mode: Mode, prices: Prices, limit: Int)
     invariant floor == range_list(0, job).sum(done => prices.share(costs, done)) - fee * limit
 
     if mode == :ordinary and leaving[job] > arriving[job] {
-      panic("the solver missed a cheap pass")
+      panic("the proposed prices miss a cheap pass")
     }
 
     floor += min(arriving[job], fee + costs.start(job)) - max(leaving[job], -i128(costs.end(job)))

@@ -78,7 +78,7 @@ fn Dag.nodes_within(self, sides: [Side]) -> List<Int> {
 fn Dag.machines_needed(self, weights: [Int], flows: [i128]) -> i128 {
   require weights.size == @node_count, flows.size == @edges.size, flows.all(flow => flow >= 0)
   proved require every node in 0..@node_count {
-    0 <= @arriving(flows, node) <= transport.max_amount
+    0 <= @arriving(flows, node) <= max_flow.max_amount
       and @leaving(flows, node) <= max(@arriving(flows, node), max(weights[node], 0))
   }
 
@@ -91,7 +91,7 @@ fn Dag.machines_needed(self, weights: [Int], flows: [i128]) -> i128 {
   for at, (from, to) in @edges {
     invariant every node in 0..@node_count { arriving[node] == inflow(@edges, flows, at, node) }
     invariant every node in 0..@node_count { leaving[node] == outflow(@edges, flows, at, node) }
-    invariant moves == flows[..at].sum() and 0 <= moves <= at * transport.max_amount
+    invariant moves == flows[..at].sum() and 0 <= moves <= at * max_flow.max_amount
     invariant every node in 0..@node_count {
       0 <= arriving[node] <= moves and 0 <= leaving[node] <= moves
     }
@@ -106,7 +106,7 @@ fn Dag.machines_needed(self, weights: [Int], flows: [i128]) -> i128 {
   var visits: i128 = 0
   for node in 0..@node_count {
     invariant visits == range_list(0, node).sum(each => load(self, weights, flows, each))
-    invariant 0 <= visits <= node * transport.max_amount
+    invariant 0 <= visits <= node * max_flow.max_amount
 
     visits += max(i128(weights[node]), max(arriving[node], leaving[node]))
   }

@@ -32,7 +32,7 @@ fn main() -> u8 {
 fn time_calls(name: Str, shape: Shape) {
   var rng = random.new(4), edges = copy shape.edges
 
-  // Edges in a regular order would flatter the solver.
+  // Edges in a regular order would flatter max_flow.
   rng.shuffle(edit edges)
   random_weights = List.filled_by(shape.node_count, _ => rng.below(1_000_000))
   valley_weights = List.filled_by(shape.node_count, node => (node - shape.node_count / 2).abs())

@@ -1,4 +1,4 @@
-// How much flows into a vertex and out of it, for the solver's proofs and for its callers'.
+// How much flows into a vertex and out of it, for max_flow's proofs and for its callers'.
 
 // The flow into a vertex, and out of it, along the first `count` arcs.
 pub spec fn inflow(arcs: [(Int, Int)], flows: [i128], count: Int, vertex: Int) -> Int {

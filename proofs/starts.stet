@@ -1,4 +1,4 @@
-// Why the solver's chains and paths are just as many as its evidence asks for.
+// Why the chains and paths from a maximum flow are just as many as its evidence asks for.
 
 part of chains
 
@@ -76,13 +76,11 @@ proof fn routing_is_matching(
   dag: Dag,
   balances: [i128],
   arcs: [(Int, Int)],
-  routing: transport.Routing,
+  routing: max_flow.Routing,
   is_member: [Bool],
   is_used_up: [Bool],
 ) {
-  require dag.has_arcs(arcs),
-    arcs.size == dag.edges.size,
-    transport.is_best(balances, arcs, routing)
+  require dag.has_arcs(arcs), arcs.size == dag.edges.size, max_flow.is_best(balances, arcs, routing)
   require balances.size == 2 * dag.node_count,
     is_member.size == dag.node_count,
     is_used_up.size == dag.node_count

@@ -1,4 +1,4 @@
-// What the solver's answer means for the graph, and why its cut weighs as much as its traffic.
+// What a maximum flow means for the graph, and why its cut weighs as much as its traffic.
 
 part of chains
 
@@ -54,7 +54,7 @@ spec fn Dag.is_least(self, weights: [Int], traffic: Traffic) -> Bool {
 }
 
 spec fn suits(side: Side, need: Int, arriving: Int, leaving: Int) -> Bool {
-  0 <= arriving <= transport.max_amount and 0 <= leaving <= max(arriving, need) and match side {
+  0 <= arriving <= max_flow.max_amount and 0 <= leaving <= max(arriving, need) and match side {
     :before => leaving == max(arriving, need)
     :within => arriving <= need and need > 0
     :after => arriving >= need

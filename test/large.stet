@@ -7,7 +7,7 @@ import ../bench/shapes { Shape }
 
 data Expected { chains: Int, paths: Int }
 
-// Edges in a regular order flatter the solver, so each graph is tried in a random order too.
+// Edges in a regular order flatter max_flow, so each graph is tried in a random order too.
 fn check(name: Str, shape: Shape, expected: Expected) {
   check_as_given(name, shape, expected)
   check_as_given("scrambled {name}", shape.scrambled(shape.random_labels()), expected)

@@ -1,6 +1,6 @@
 // Changes the prices, to suit a new tolerance or to open the way from surpluses to shortages.
 
-part of scaling
+part of min_cost_flow
 
 // How far below zero the markup of a link with room may be. It's a power of two.
 data Tolerance { bits: Int }
@@ -19,7 +19,7 @@ fn Residual.tighten(edit self, tolerance: Tolerance) {
 
     for link in @firsts[vertex]..@firsts[vertex + 1] {
       if @targets[link] > vertex or @rooms[link] == 0 { continue }
-      if @markup(vertex, link) < -tolerance.amount() { @send(vertex, link, @rooms[link]) }
+      if @markup(vertex, link) < -tolerance.amount() { @add_flow(vertex, link, @rooms[link]) }
     }
   }
 }

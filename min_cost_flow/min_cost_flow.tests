@@ -119,7 +119,7 @@ test "a hub gives its surplus to its cheapest neighbors all at once" {
   costs: List<i128> = [40, 10, 50, 30, 20]
   arcs = List.filled_by(5, at => Arc { from: 0, to: u32(at + 1), cost: costs[at], capacity: 1 })
   var network = Residual.new([3, 0, 0, 0, 0, 0], arcs, 0), queue = Deque<u32>()
-  network.discharge(0, Tolerance { bits: 0 }, edit queue)
+  network.give_all(0, Tolerance { bits: 0 }, edit queue)
   expect network.flows(arcs) == [0, 1, 0, 1, 1] and network.prices[0] == -31
   expect queue.map(vertex => vertex) == [2, 5, 4]
 }

@@ -1,13 +1,13 @@
-// Why the solver ends: a distance never falls, and supply only moves to a lower distance.
+// Why `route` ends: a distance never falls, and supply only moves to a lower distance.
 
-part of transport
+part of max_flow
 
 // A number that's never negative, and that falls with each push and each rise in a distance.
-spec fn Solver.work_left(self) -> Int {
+spec fn Preflow.work_left(self) -> Int {
   range_list(0, @balances.size).sum(vertex => @work_of(vertex))
 }
 
-spec fn Solver.work_of(self, vertex: Int) -> Int {
+spec fn Preflow.work_of(self, vertex: Int) -> Int {
   work_at(@balances.get(vertex) else 0, @distances.get(vertex) else 0)
 }
 
@@ -17,7 +17,7 @@ spec fn work_at(balance: Int, distance: Int) -> Int {
 }
 
 // Whether some supply has moved closer to a demand, or else nothing has moved.
-spec fn Solver.has_pushed_or_kept(self, earlier: Solver) -> Bool {
+spec fn Preflow.has_pushed_or_kept(self, earlier: Preflow) -> Bool {
   @work_left() < earlier.work_left()
     or (@work_left() == earlier.work_left()
       and @balances == earlier.balances
@@ -25,7 +25,7 @@ spec fn Solver.has_pushed_or_kept(self, earlier: Solver) -> Bool {
 }
 
 // Whether no open arc lowers the distance by more than one, so that none is more than the true one.
-spec fn Solver.has_lower_bounds(self) -> Bool {
+spec fn Preflow.has_lower_bounds(self) -> Bool {
   require @distances.size == @balances.size, @flows.size == @arcs.size
   require every arc in @arcs { 0 <= arc.0 < arc.1 < @balances.size }
 
@@ -45,7 +45,7 @@ spec fn is_gentle(distances: [u32], from: Int, to: Int) -> Bool {
 }
 
 // Whether none of a vertex's first `count` arcs can take its supply closer to a demand.
-spec fn Solver.is_blocked(self, network: graph.Network, vertex: Int, count: Int) -> Bool {
+spec fn Preflow.is_blocked(self, network: graph.Network, vertex: Int, count: Int) -> Bool {
   require @fits(network), 0 <= vertex < @balances.size
 
   every at, neighbor in network.successors(vertex) {
@@ -55,13 +55,13 @@ spec fn Solver.is_blocked(self, network: graph.Network, vertex: Int, count: Int)
   }
 }
 
-spec fn Solver.skips_only_blocked_arcs(self, network: graph.Network) -> Bool {
+spec fn Preflow.skips_only_blocked_arcs(self, network: graph.Network) -> Bool {
   require @fits(network)
 
   every vertex, next in @next_arcs { @is_blocked(network, vertex, next) }
 }
 
-spec fn Solver.are_holders(self, vertices: [u32]) -> Bool {
+spec fn Preflow.are_holders(self, vertices: [u32]) -> Bool {
   require @distances.size == @balances.size
 
   every vertex in vertices {
@@ -70,7 +70,7 @@ spec fn Solver.are_holders(self, vertices: [u32]) -> Bool {
 }
 
 // Whether the search takes the vertices in order of distance, and is one step behind the last.
-spec fn Solver.is_breadth_first(self, found: [u32], done: Int) -> Bool {
+spec fn Preflow.is_breadth_first(self, found: [u32], done: Int) -> Bool {
   require every vertex in found { vertex < @distances.size }
 
   every later in 0..found.size {
@@ -79,7 +79,7 @@ spec fn Solver.is_breadth_first(self, found: [u32], done: Int) -> Bool {
   }
 }
 
-proof fn pushing_is_progress(before: Solver, after: Solver, from: Int, to: Int, amount: Int) {
+proof fn pushing_is_progress(before: Preflow, after: Preflow, from: Int, to: Int, amount: Int) {
   require before.distances.size == before.balances.size, after.balances.size == before.balances.size
   require after.distances == before.distances, amount >= 0
   require 0 <= from < before.balances.size, 0 <= to < before.balances.size
@@ -119,7 +119,7 @@ proof fn moving_closer(giver: Int, far: Int, taker: Int, near: Int, amount: Int)
     <= work_at(giver, far) + work_at(taker, near)
 }
 
-proof fn rising_is_progress(before: Solver, after: Solver) {
+proof fn rising_is_progress(before: Preflow, after: Preflow) {
   require before.adds_up(),
     is_solvable(before.given, before.arcs),
     before.balances.size == before.given.size

@@ -4,7 +4,7 @@
 // look as good as those ahead, so it can wander back and meet no other until they're measured
 // again.
 
-part of transport
+part of max_flow
 
 // An open arc that the search has found. Of those with equal room, the lowest `order` goes first,
 // which keeps the routes short.
@@ -18,12 +18,12 @@ fn is_wider(one: Step, other: Step) -> Bool {
 }
 
 // The most that can go along an arc in this direction.
-fn Solver.room(self, from: u32, to: u32, arc: u32) -> i128 {
+fn Preflow.room(self, from: u32, to: u32, arc: u32) -> i128 {
   if from < to { max_amount } else { @flows[arc] }
 }
 
 // Sends supply down trees that grow from the holders, giving each branch only what it can use.
-fn Solver.spread(edit self, network: graph.Network, holders: [u32]) {
+fn Preflow.spread(edit self, network: graph.Network, holders: [u32]) {
   proved require @is_sound(network), @can_give(holders)
   claim @is_sound(network) and @follows(old self)
   claim never panics
@@ -52,7 +52,7 @@ fn Solver.spread(edit self, network: graph.Network, holders: [u32]) {
 
 // Returns the trees' steps, each after the one that leads to it. The largest supply goes first, and
 // takes in any smaller ones that it reaches, so that those can't keep it from the demands.
-fn Solver.widest_trees(self, network: graph.Network, holders: [u32]) -> List<Step> {
+fn Preflow.widest_trees(self, network: graph.Network, holders: [u32]) -> List<Step> {
   proved require @fits(network), @can_give(holders)
   claim @are_arcs(result)
   claim never panics
@@ -77,7 +77,7 @@ fn Solver.widest_trees(self, network: graph.Network, holders: [u32]) -> List<Ste
 }
 
 // Marks a vertex as reached, and adds its open arcs to the frontier.
-fn Solver.reach(self, network: graph.Network, edit search: Search, from: u32) {
+fn Preflow.reach(self, network: graph.Network, edit search: Search, from: u32) {
   search.is_reached[from] = true
   arcs = network.out_edges(from)
   for at, to in network.successors(from) {

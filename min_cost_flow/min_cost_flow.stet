@@ -19,7 +19,7 @@ pub data Arc {
   to: u32,
   cost: i128,
   capacity: u32 = u32.max_value(),
-  // The amount that the solver starts from. A good guess saves time, and needn't meet the supplies.
+  // The amount to start from. A good guess saves time, and needn't meet the supplies.
   guess: u32 = 0,
 }
 
@@ -78,5 +78,5 @@ fn Residual.balance(edit self, tolerance: Tolerance) {
 fn Residual.advance(edit self, tolerance: Tolerance) {
   visited = @open_paths(tolerance)
   @send_along_paths()
-  @sweep(visited)
+  @carry_together(visited)
 }

@@ -1,12 +1,15 @@
 // Moves supplies to demands along arcs that can carry any amount. That's a maximum flow problem,
 // and this solves it by the push-relabel method, in sweeps from the farthest supply to the nearest.
+// It's proved to end with the best flow.
 //
 // graph.Network.max_flow isn't used, since its capacities have only 32 bits.
 
-part spreading, proofs/solver, proofs/progress
+part spreading, proofs/invariants, proofs/progress
 
 import graph
-import ./proofs/flow { inflow, outflow, one_arc_changes, totals_are_limited, totals_cover_each_arc }
+import ../proofs/flow {
+  inflow, outflow, one_arc_changes, totals_are_limited, totals_cover_each_arc,
+}
 
 // The distance of a vertex that has no route to an unmet demand.
 const cut_off: u32 = 0xffff_ffff
@@ -80,7 +83,7 @@ pub fn route(take balances: List<i128>, arcs: [(Int, Int)]) -> Routing {
   claim terminates
 
   network = graph.Network.undirected(balances.size, arcs) else panic("the network is too large")
-  var solver = Solver {
+  var preflow = Preflow {
     flows: List.filled(arcs.size, i128(0)),
     distances: List.filled(balances.size, u32(0)),
     next_arcs: List<Size>.filled(balances.size, 0),
@@ -89,24 +92,24 @@ pub fn route(take balances: List<i128>, arcs: [(Int, Int)]) -> Routing {
     balances,
   }
 
-  prove every vertex in 0..solver.given.size {
-    inflow(arcs, solver.flows, arcs.size, vertex) == 0
-      and outflow(arcs, solver.flows, arcs.size, vertex) == 0
+  prove every vertex in 0..preflow.given.size {
+    inflow(arcs, preflow.flows, arcs.size, vertex) == 0
+      and outflow(arcs, preflow.flows, arcs.size, vertex) == 0
   }
 
   // Sweeping makes the distances stale, so they're measured again after this much work. A quarter
   // of what measuring takes was quicker than all of it, on graphs of many shapes.
-  work_limit = (solver.balances.size + 2 * arcs.size) / 4
+  work_limit = (preflow.balances.size + 2 * arcs.size) / 4
 
   // Spreading starts the distances over, so only a limit on it shows that this loop ends. By that
   // limit, the time would be quadratic anyway.
-  var round = 0, spreads_left = solver.balances.size
+  var round = 0, spreads_left = preflow.balances.size
   loop {
     // The flows stay possible, and each round moves some supply closer or raises a distance.
-    invariant solver.is_sound(network)
-    decreases (spreads_left, solver.work_left())
+    invariant preflow.is_sound(network)
+    decreases (spreads_left, preflow.work_left())
 
-    var holders = solver.measure_distances(network)
+    var holders = preflow.measure_distances(network)
     if holders.is_empty() { break }
 
     round = round +% 1
@@ -114,29 +117,31 @@ pub fn route(take balances: List<i128>, arcs: [(Int, Int)]) -> Routing {
     // Patient sweeps take quadratic time on some networks, and hasty ones do on others, so they
     // take turns.
     patience = if round >= many_rounds and round % 2 == 0 { work_limit } else { 0 }
-    solver.work = 0
-    spec measured = solver.work_left()
-    while not holders.is_empty() and solver.work <= work_limit {
-      invariant 0 <= solver.work_left() <= measured
-      invariant solver.work_left() < measured
-        or (solver.work == 0 and holders.size > 0 and solver.are_holders(holders))
-      decreases (solver.work_left(), holders.size)
+    preflow.work = 0
+    spec measured = preflow.work_left()
+    while not holders.is_empty() and preflow.work <= work_limit {
+      invariant 0 <= preflow.work_left() <= measured
+      invariant preflow.work_left() < measured
+        or (preflow.work == 0 and holders.size > 0 and preflow.are_holders(holders))
+      decreases (preflow.work_left(), holders.size)
 
-      holders = solver.sweep(network, holders, patience)
+      holders = preflow.sweep(network, holders, patience)
     }
 
     if round % many_rounds == 0 and spreads_left > 0 {
-      solver.spread(network, holders)
+      preflow.spread(network, holders)
       spreads_left -= 1
     }
   }
 
-  leads_to_demand = solver.distances.map(distance => distance != cut_off)
-  Routing { flows: solver.flows, leads_to_demand }
+  leads_to_demand = preflow.distances.map(distance => distance != cut_off)
+  Routing { flows: preflow.flows, leads_to_demand }
 }
 
+// A flow that's being worked on, in which supply may wait at any vertex on its way to a demand.
+//
 // A holder is a vertex that has supply, and isn't cut off. Lists of them have the farthest last.
-type Solver {
+type Preflow {
   balances: List<i128>,
   flows: List<i128>,
   // A lower bound on the number of steps from each vertex to an unmet demand.
@@ -146,7 +151,7 @@ type Solver {
   // The vertices that became holders during this sweep, farthest first.
   arrivals: Heap<Arrival> = Heap(),
   // How many arcs have been looked at since the distances were measured. It only decides what
-  // the solver tries next, so it may wrap, though that would take centuries.
+  // is tried next, so it may wrap, though that would take centuries.
   work: Int = 0,
   // The balances and arcs that route was given.
   given: ProofOnly<List<i128>>,
@@ -161,10 +166,10 @@ fn is_farther(one: Arrival, other: Arrival) -> Bool {
 }
 
 // Supply can go forward along any arc, or backward to cancel the flow that an arc already has.
-fn Solver.is_open(self, from: u32, to: u32, arc: u32) -> Bool { from < to or @flows[arc] > 0 }
+fn Preflow.is_open(self, from: u32, to: u32, arc: u32) -> Bool { from < to or @flows[arc] > 0 }
 
 // Makes the distances exact, by a breadth-first search back from the demands. Returns the holders.
-fn Solver.measure_distances(edit self, network: graph.Network) -> List<u32> {
+fn Preflow.measure_distances(edit self, network: graph.Network) -> List<u32> {
   proved require @is_sound(network)
   claim @is_sound(network) and @follows(old self) and @are_holders(result)
   claim @is_measured(network) and @work_left() <= (old self).work_left()
@@ -245,7 +250,7 @@ fn Solver.measure_distances(edit self, network: graph.Network) -> List<u32> {
 // For the same reason, a patient sweep tries a stuck holder again at once, so that the little that
 // got through waits for the rest. Once the count of work reaches `patience`, stuck ones are left
 // for the next sweep.
-fn Solver.sweep(
+fn Preflow.sweep(
   edit self,
   network: graph.Network,
   take holders: List<u32>,
@@ -285,7 +290,7 @@ fn Solver.sweep(
   stuck
 }
 
-fn Solver.take_farthest(edit self, edit holders: List<u32>) -> u32? {
+fn Preflow.take_farthest(edit self, edit holders: List<u32>) -> u32? {
   arrival = @arrivals.peek() else return holders.pop()
   if holders.last() is some(holder) and @distances[holder] >= arrival.distance {
     return holders.pop()
@@ -295,7 +300,7 @@ fn Solver.take_farthest(edit self, edit holders: List<u32>) -> u32? {
 }
 
 // Passes as much of a vertex's supply as it can to neighbors that are closer to a demand.
-fn Solver.discharge(edit self, network: graph.Network, vertex: u32) {
+fn Preflow.discharge(edit self, network: graph.Network, vertex: u32) {
   proved require @is_sound(network), @can_give([vertex])
   claim @is_sound(network) and @follows(old self) and @distances == old @distances
   claim @balances[vertex] == 0 or @is_blocked(network, vertex, network.successors(vertex).size)
@@ -320,7 +325,7 @@ fn Solver.discharge(edit self, network: graph.Network, vertex: u32) {
   }
 }
 
-fn Solver.push(edit self, from: u32, to: u32, arc: u32) {
+fn Preflow.push(edit self, from: u32, to: u32, arc: u32) {
   proved require @adds_up(), @arrivals_can_give(), @can_give([from]), @balances.size == @given.size
   proved require is_solvable(@given, @arcs)
   proved require to < @balances.size, from != to, joins(@arcs, arc, from, to)
@@ -342,7 +347,7 @@ fn Solver.push(edit self, from: u32, to: u32, arc: u32) {
 }
 
 // Moves some of a vertex's supply along an arc, or back against it.
-fn Solver.send(edit self, from: u32, to: u32, arc: u32, amount: i128) {
+fn Preflow.send(edit self, from: u32, to: u32, arc: u32, amount: i128) {
   proved require @adds_up(), @balances.size == @given.size, is_solvable(@given, @arcs)
   proved require from < @balances.size, to < @balances.size, from != to, joins(@arcs, arc, from, to)
   proved require 0 <= amount <= @balances[from], from < to or amount <= @flows[arc]
@@ -371,7 +376,7 @@ fn Solver.send(edit self, from: u32, to: u32, arc: u32, amount: i128) {
 }
 
 // Raises a vertex's distance to one more than that of its closest open neighbor.
-fn Solver.relabel(edit self, network: graph.Network, vertex: u32) {
+fn Preflow.relabel(edit self, network: graph.Network, vertex: u32) {
   proved require @is_sound(network), @can_give([vertex])
   proved require @is_blocked(network, vertex, network.successors(vertex).size)
   claim @is_sound(network) and @follows(old self)

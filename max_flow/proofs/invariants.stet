@@ -1,6 +1,6 @@
-// What stays true while the solver runs.
+// What stays true of a Preflow while `route` works on it.
 
-part of transport
+part of max_flow
 
 // No balance or flow can be more than all of the supply.
 pub const max_amount: i128 = 1 << 93
@@ -36,7 +36,7 @@ spec fn is_listed(network: graph.Network, arc: Int, vertex: Int, neighbor: Int) 
   }
 }
 
-spec fn Solver.fits(self, network: graph.Network) -> Bool {
+spec fn Preflow.fits(self, network: graph.Network) -> Bool {
   size = network.graph.node_count
   @given.size == size
     and @balances.size == size
@@ -48,20 +48,20 @@ spec fn Solver.fits(self, network: graph.Network) -> Bool {
 }
 
 // Whether the flows are possible, and the balances are what they leave.
-spec fn Solver.adds_up(self) -> Bool {
+spec fn Preflow.adds_up(self) -> Bool {
   is_feasible(@given, @arcs, @flows)
     and every vertex, balance in @balances { balance == left_at(@given, @arcs, @flows, vertex) }
 }
 
-proof fn amounts_are_limited(solver: Solver, vertex: Int) {
-  require solver.adds_up(), is_solvable(solver.given, solver.arcs)
-  require 0 <= vertex < solver.balances.size, solver.balances.size == solver.given.size
-  claim -(1 << 63) <= solver.balances[vertex] <= max_amount
-  claim every arc, (_, to) in solver.arcs {
-    if to == vertex { solver.flows[arc] <= max_amount }
+proof fn amounts_are_limited(preflow: Preflow, vertex: Int) {
+  require preflow.adds_up(), is_solvable(preflow.given, preflow.arcs)
+  require 0 <= vertex < preflow.balances.size, preflow.balances.size == preflow.given.size
+  claim -(1 << 63) <= preflow.balances[vertex] <= max_amount
+  claim every arc, (_, to) in preflow.arcs {
+    if to == vertex { preflow.flows[arc] <= max_amount }
   }
 
-  inflow_is_limited(solver.given, solver.arcs, solver.flows, vertex)
+  inflow_is_limited(preflow.given, preflow.arcs, preflow.flows, vertex)
 }
 
 pub proof fn inflow_is_limited(balances: [i128], arcs: [(Int, Int)], flows: [i128], vertex: Int) {
@@ -74,15 +74,15 @@ pub proof fn inflow_is_limited(balances: [i128], arcs: [(Int, Int)], flows: [i12
 }
 
 // Whether these are all vertices, and none has an unmet demand.
-spec fn Solver.can_give(self, vertices: [u32]) -> Bool {
+spec fn Preflow.can_give(self, vertices: [u32]) -> Bool {
   every vertex in vertices { vertex < @balances.size and @balances[vertex] >= 0 }
 }
 
-spec fn Solver.arrivals_can_give(self) -> Bool {
+spec fn Preflow.arrivals_can_give(self) -> Bool {
   every arrival in @arrivals.items() { @can_give([arrival.vertex]) }
 }
 
-spec fn Solver.is_sound(self, network: graph.Network) -> Bool {
+spec fn Preflow.is_sound(self, network: graph.Network) -> Bool {
   @fits(network)
     and @adds_up()
     and @arrivals_can_give()
@@ -91,7 +91,7 @@ spec fn Solver.is_sound(self, network: graph.Network) -> Bool {
 }
 
 // Whether a call has left the problem as it was, and made no new demand.
-spec fn Solver.follows(self, earlier: Solver) -> Bool {
+spec fn Preflow.follows(self, earlier: Preflow) -> Bool {
   @given == earlier.given
     and @arcs == earlier.arcs
     and @balances.size == earlier.balances.size
@@ -102,7 +102,7 @@ spec fn Solver.follows(self, earlier: Solver) -> Bool {
 
 // Whether the search has been along this vertex's first `count` arcs. Each neighbor that has an
 // open one is then at most one step farther.
-spec fn Solver.is_searched(self, network: graph.Network, vertex: Int, count: Int) -> Bool {
+spec fn Preflow.is_searched(self, network: graph.Network, vertex: Int, count: Int) -> Bool {
   require @fits(network), 0 <= vertex < @balances.size
 
   every at, neighbor in network.successors(vertex) {
@@ -113,7 +113,7 @@ spec fn Solver.is_searched(self, network: graph.Network, vertex: Int, count: Int
 }
 
 // Whether every vertex that has a route to an unmet demand has a distance.
-spec fn Solver.is_measured(self, network: graph.Network) -> Bool {
+spec fn Preflow.is_measured(self, network: graph.Network) -> Bool {
   require @fits(network)
 
   every vertex, distance in @distances {
@@ -126,7 +126,7 @@ spec fn Solver.is_measured(self, network: graph.Network) -> Bool {
 }
 
 // Whether the search has found just the vertices that have a distance.
-spec fn Solver.has_found(self, found: [u32]) -> Bool {
+spec fn Preflow.has_found(self, found: [u32]) -> Bool {
   found.size == @distances.count(distance => distance != cut_off)
     and (every at, vertex in found {
       vertex < @distances.size and @distances[vertex] <= at and @distances[vertex] != cut_off
@@ -139,6 +139,6 @@ spec fn Solver.has_found(self, found: [u32]) -> Bool {
 }
 
 // Whether each step goes along one of the arcs, in either direction.
-spec fn Solver.are_arcs(self, steps: [Step]) -> Bool {
+spec fn Preflow.are_arcs(self, steps: [Step]) -> Bool {
   every step in steps { joins(@arcs, step.arc, step.from, step.to) }
 }

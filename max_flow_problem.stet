@@ -1,4 +1,4 @@
-// Turns a graph into a transport problem.
+// Turns the search for the fewest machines into a problem for max_flow.
 //
 // Say that each node needs some machines. Its entrance demands that many, and its exit then
 // supplies them to later nodes, along the edges. Any demand that isn't met takes new machines, so
@@ -23,7 +23,7 @@ fn Dag.least_traffic(self, weights: [Int]) -> Traffic {
   claim never panics
   claim terminates
 
-  // The edges come first, so that the solver tries them before it passes through a node. In the
+  // The edges come first, so that max_flow tries them before it passes through a node. In the
   // other order it takes quadratic time on some deep graphs, such as the tall grid in
   // test/weights.stet.
   var arcs = @edge_arcs()
@@ -33,7 +33,7 @@ fn Dag.least_traffic(self, weights: [Int]) -> Traffic {
     arcs.push((@entrance(node), @exit(node)))
   }
 
-  routing = transport.route(@balances(weights), arcs)
+  routing = max_flow.route(@balances(weights), arcs)
   sides = List<Side>.filled_by(@node_count, node => {
     if routing.leads_to_demand[@exit(node)] { return :before }
     if routing.leads_to_demand[@entrance(node)] and weights[node] > 0 { :within } else { :after }
@@ -49,7 +49,7 @@ fn Dag.least_traffic(self, weights: [Int]) -> Traffic {
     )
   } by {
     totals_at_node(self, arcs, routing.flows, arcs.size, node)
-    transport.inflow_is_limited(@balances(weights), arcs, routing.flows, @entrance(node))
+    max_flow.inflow_is_limited(@balances(weights), arcs, routing.flows, @entrance(node))
   }
 
   prove every at, (from, to) in @edges {

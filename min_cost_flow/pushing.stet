@@ -1,7 +1,7 @@
 // Moves the surpluses toward the shortages, by bargains. Each way of doing that takes about as long
 // as one pass over the links, and leaves what it can't finish for the next round.
 
-part of scaling
+part of min_cost_flow
 
 // Sends flow along whole paths, from each surplus to the shortages that it can reach. Unlike the
 // other ways, this never crowds several surpluses onto one shortage, which matters when costs tie.
@@ -17,7 +17,7 @@ fn Residual.send_along_paths(edit self) {
     while @surpluses[source] > 0 and search.find(self, u32(source)) is some(shortage) {
       var amount = min(@surpluses[source], -@surpluses[shortage])
       for vertex in search.path { amount = min(amount, @rooms[search.nexts[vertex]]) }
-      for vertex in search.path { @send(vertex, search.nexts[vertex], amount) }
+      for vertex in search.path { @add_flow(vertex, search.nexts[vertex], amount) }
       budget -= search.path.size
       if budget < 0 { return }
     }
@@ -58,7 +58,7 @@ fn PathSearch.find(edit self, network: Residual, source: u32) -> u32? {
 
 // Passes each surplus on toward the shortages, starting with the last vertex that was visited.
 // Surpluses that meet go on together, so thousands can share a long path for the cost of one.
-fn Residual.sweep(edit self, visited: [u32]) {
+fn Residual.carry_together(edit self, visited: [u32]) {
   var is_ahead = List.filled(@vertex_count(), false)
   for vertex in visited { is_ahead[vertex] = true }
   for vertex in reverse visited {
@@ -66,7 +66,7 @@ fn Residual.sweep(edit self, visited: [u32]) {
     for link in @firsts[vertex]..@firsts[vertex + 1] {
       if @surpluses[vertex] <= 0 { break }
       if @is_bargain(vertex, link) and is_ahead[@targets[link]] {
-        @send(vertex, link, min(@surpluses[vertex], @rooms[link]))
+        @add_flow(vertex, link, min(@surpluses[vertex], @rooms[link]))
       }
     }
   }
@@ -82,7 +82,7 @@ fn Residual.push_to_neighbors(edit self, tolerance: Tolerance) {
 
   while budget > 0 and queue.pop_front() is some(vertex) {
     budget -= @firsts[vertex + 1] - @firsts[vertex]
-    @discharge(vertex, tolerance, edit queue)
+    @give_all(vertex, tolerance, edit queue)
   }
 }
 
@@ -91,7 +91,7 @@ data Offer { link: Int, markup: i128 }
 
 // Gives all of a vertex's surplus away. If its bargains can't take that much, it goes on to its
 // cheapest other links, and lowers its price as far as the last of those allows.
-fn Residual.discharge(edit self, vertex: Int, tolerance: Tolerance, edit queue: Deque<u32>) {
+fn Residual.give_all(edit self, vertex: Int, tolerance: Tolerance, edit queue: Deque<u32>) {
   var cheapest = Offer { link: @firsts[vertex], markup: i128.max_value() }
   for link in @firsts[vertex]..@firsts[vertex + 1] {
     if @rooms[link] == 0 { continue }
@@ -131,6 +131,6 @@ fn Residual.offers(self, vertex: Int) -> List<Offer> {
 // Sends as much of a vertex's surplus as a link can take, and queues a target that now has one.
 fn Residual.give(edit self, vertex: Int, link: Int, edit queue: Deque<u32>) {
   (target, amount) = (@targets[link], min(@surpluses[vertex], @rooms[link]))
-  @send(vertex, link, amount)
+  @add_flow(vertex, link, amount)
   if 0 < @surpluses[target] <= amount { queue.push_back(target) }
 }

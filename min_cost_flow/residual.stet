@@ -1,6 +1,6 @@
 // A flow that's being worked on, and the ways in which it could change.
 
-part of scaling
+part of min_cost_flow
 
 // Each arc has a link at either end. The one at its start adds flow, and the one at its end takes
 // flow back and is refunded the cost. The links' fields are in separate lists, since most searches
@@ -51,7 +51,7 @@ fn Residual.new(supplies: [Int], arcs: [Arc], fraction_bits: Int) -> Residual {
     (network.costs[link], network.costs[twin]) = (cost << fraction_bits, -cost << fraction_bits)
     (network.twins[link], network.twins[twin]) = (twin, link)
     (network.rooms[link], network.twin_rooms[twin]) = (capacity, capacity)
-    network.send(from, link, guess)
+    network.add_flow(from, link, guess)
   }
 
   network
@@ -86,7 +86,7 @@ fn Residual.is_bargain(self, vertex: Int, link: Int) -> Bool {
   @rooms[link] > 0 and @markup(vertex, link) < 0
 }
 
-fn Residual.send(edit self, vertex: Int, link: Int, amount: Int) {
+fn Residual.add_flow(edit self, vertex: Int, link: Int, amount: Int) {
   @rooms[link] -= u32(amount)
   @twin_rooms[link] += u32(amount)
   @rooms[@twins[link]] = @twin_rooms[link]

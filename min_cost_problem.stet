@@ -10,22 +10,22 @@
 
 part of chains
 
-// The vertices are in topological order, as the solver needs.
+// The vertices are in topological order, as min_cost_flow needs.
 const depot_out: u32 = 0
 
 fn Dag.way_in(self, job: Int) -> u32 { u32(@entrance(job) + 1) }
 fn Dag.way_out(self, job: Int) -> u32 { u32(@exit(job) + 1) }
 fn Dag.depot_in(self) -> u32 { u32(2 * @node_count + 1) }
 
-// The solver's answer, which hasn't been checked. The prices show that no plan within the limit is
-// cheaper, and the tie prices that every plan with fewer machines is dearer.
+// min_cost_flow's answer, which hasn't been checked. The prices show that no plan within the limit
+// is cheaper, and the tie prices that every plan with fewer machines is dearer.
 type Proposal { routes: Routes, prices: Prices, tie_prices: Prices }
 
 // Finds the cheapest routes for at most `limit` machines, which has to be enough.
 //
-// The solver is given twice each cost, and gains 1 for each machine that stays at the depot. Costs
-// are whole numbers, and each extra machine saves no more than the one before it did. So that gain
-// only breaks ties, in favor of fewer machines.
+// min_cost_flow is given twice each cost, and gains 1 for each machine that stays at the depot.
+// Costs are whole numbers, and each extra machine saves no more than the one before it did. So that
+// gain only breaks ties, in favor of fewer machines.
 fn Dag.propose(self, costs: Costs, mode: Mode, limit: Int) -> Proposal {
   var arcs = List.filled_by(@edges.size, edge => {
     (from, to) = @edges[edge]
@@ -55,7 +55,7 @@ fn Dag.propose(self, costs: Costs, mode: Mode, limit: Int) -> Proposal {
   supplies[@depot_in()] = -machine_count
   arcs.push(Arc { from: depot_out, to: @depot_in(), cost: -1 })
 
-  scaling.Optimum { flows, prices } = scaling.cheapest_flow(supplies, arcs)
+  min_cost_flow.Optimum { flows, prices } = min_cost_flow.cheapest_flow(supplies, arcs)
   passing = match mode {
     :ordinary => flows[@edges.size..@edges.size + @node_count].list()
     :strict => List.filled(@node_count, 0)
@@ -68,7 +68,7 @@ fn Dag.propose(self, costs: Costs, mode: Mode, limit: Int) -> Proposal {
   }
 }
 
-// Turns the solver's prices into ones for the real costs. Either way of rounding keeps each even
+// Turns min_cost_flow's prices into ones for the real costs. Either way of rounding keeps each even
 // difference exact. An idle machine's gain becomes a fee of 0 one way, and of 1 the other.
 fn Dag.halved(self, prices: [i128], rounding: Round) -> Prices {
   halves = prices.map(price => {
