@@ -23,5 +23,5 @@ part proofs/revision, proofs/routes, proofs/sorting, proofs/starts, proofs/traff
 
 import graph
 import ./max_flow/max_flow
-import ./min_cost_flow/min_cost_flow { Arc }
+import ./min_cost_flow/min_cost_flow { Arc, Optimum }
 import ./proofs/flow { inflow, outflow }

@@ -144,7 +144,7 @@ fn Dag.direct_routes(self, costs: Costs, machines: [List<Int>]) -> Routes? {
     if next is not none and edges[job] is none { return none }
   }
 
-  @routes_by(edges)
+  @routes_from_edges(edges)
 }
 
 fn Dag.has_each_job_once(self, machines: [List<Int>]) -> Bool {

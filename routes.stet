@@ -28,7 +28,7 @@ spec fn lead_forward(hops: [List<Hop>], ranks: [Int]) -> Bool {
 type Hop { edge: Int, to: Int, count: u32, departure: u32, arrival: u32 }
 
 // Makes routes from the number of machines that take each edge, and that pass each node.
-fn Dag.routes_of(self, flows: [Int], passing: [Int]) -> Routes {
+fn Dag.routes_from_flows(self, flows: [Int], passing: [Int]) -> Routes {
   require flows.size == @edges.size, passing.size == @node_count
   claim result.passing.size == @node_count
 
@@ -46,7 +46,7 @@ fn Dag.routes_of(self, flows: [Int], passing: [Int]) -> Routes {
 }
 
 // Makes routes that pass no node, from the one edge that follows each job, if any does.
-fn Dag.routes_by(self, edges: [Int?]) -> Routes {
+fn Dag.routes_from_edges(self, edges: [Int?]) -> Routes {
   proved require edges.size == @node_count
   proved require every job, chosen in edges {
     if chosen is some(edge) { 0 <= edge < @edges.size and @edges[edge].0 == job }
