@@ -9,8 +9,8 @@
 
 pub module
 
-// The graph.
-part dag, sorting
+// The graph, and what all the searches share.
+part dag, sorting, sequences, lists
 
 // The searches that use max_flow.
 part cover, paths, unordered, max_flow_problem

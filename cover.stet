@@ -9,27 +9,6 @@ part of chains
 // too.
 pub data ChainCover { chains: List<List<Int>>, unordered: List<Int> }
 
-// Whether each node appears exactly once, nothing else appears, and no sequence is empty.
-pub spec fn Dag.is_partition(self, sequences: [List<Int>]) -> Bool {
-  (every sequence in sequences { not sequence.is_empty() })
-    and (every sequence in sequences {
-      every node in sequence { @has_node(node) }
-    })
-    and every node in 0..@node_count { appearances(sequences, node) == 1 }
-}
-
-pub spec fn appearances(sequences: [List<Int>], node: Int) -> Int {
-  sequences.sum(sequence => sequence.count_of(node))
-}
-
-pub spec fn first_nodes_ascend(sequences: [List<Int>]) -> Bool {
-  every at in 1..sequences.size {
-    sequences[at - 1].first() is some(earlier)
-      and sequences[at].first() is some(later)
-      and earlier < later
-  }
-}
-
 // Whether each member reaches the next.
 pub spec fn Dag.is_chain(self, nodes: [Int]) -> Bool {
   every at in 1..nodes.size { @reaches(nodes[at - 1], nodes[at]) }
@@ -152,83 +131,4 @@ fn Dag.edges_with_flow(self, flows: [i128]) -> List<List<Int>> {
   }
 
   by_node
-}
-
-// Removes some of the items, and returns them. This and merge only move the smaller part, so that a
-// crowd of machines can go down a long path without being copied at each step.
-fn detach(edit items: List<Int>, count: Int) -> List<Int> {
-  require 0 <= count <= items.size
-  claim every item in result { (old items).has(item) }
-  claim every item in items { (old items).has(item) }
-  claim result.size == count and items.size == (old items).size - count
-  claim every item: Int {
-    result.count_of(item) + items.count_of(item) == (old items).count_of(item)
-  }
-
-  if 2 * count <= items.size { return items.split_off(items.size - count) }
-  rest = items.split_off(count)
-  replace(edit items, rest)
-}
-
-fn merge(edit items: List<Int>, take more: List<Int>) {
-  claim every item in items { (old items).has(item) or (old more).has(item) }
-  claim items.size == (old items).size + (old more).size
-  claim every item: Int {
-    items.count_of(item) == (old items).count_of(item) + (old more).count_of(item)
-  }
-
-  if more.size > items.size { swap(edit items, edit more) }
-  items.extend(more)
-}
-
-// Puts each node just after its previous one, or at the start of a sequence if it has none.
-fn Dag.link_up(self, previous: [Int?]) -> List<List<Int>> {
-  require previous.size == @node_count
-  proved require @are_links(previous)
-  claim @is_partition(result)
-  claim first_nodes_ascend(result)
-  claim every sequence in result { follows_links(sequence, previous) }
-  claim result.size == @start_count(previous, @node_count)
-  claim never panics
-
-  var sequences = List<List<Int>>(), sequence_of = List.filled(@node_count, 0)
-  for rank, node in @order {
-    invariant every other in 0..@node_count {
-      appearances(sequences, other) == if @ranks[other] < rank { 1 } else { 0 }
-    }
-
-    invariant every sequence in sequences {
-      sequence.size > 0 and @has_node(sequence[0]) and @ranks[sequence[0]] < rank
-    }
-
-    invariant sequences.all_distinct(sequence => sequence[0])
-    invariant sequences.size == @start_count(previous, rank)
-
-    // A node stays at the end of its sequence until the one that follows it is added.
-    invariant every other in 0..@node_count {
-      if @ranks[other] >= rank and previous[other] is some(before) and @ranks[before] < rank {
-        sequences.get(sequence_of[before])?.last() == before
-      }
-    }
-
-    proof next_may_start(self, previous, rank)
-    if previous[node] is some(before) {
-      sequence_of[node] = sequence_of[before]
-      edit sequence = sequences[sequence_of[node]]
-      if sequence.last() != before { panic("two nodes follow the same one") }
-      sequence.push(node)
-    } else {
-      sequence_of[node] = sequences.size
-      sequences.push([node])
-    }
-  }
-
-  sequences.sort_by_int(sequence => sequence[0])
-  sequences
-}
-
-spec fn follows_links(sequence: [Int], previous: [Int?]) -> Bool {
-  every at in 1..sequence.size {
-    0 <= sequence[at] < previous.size and previous[sequence[at]] == sequence[at - 1]
-  }
 }

@@ -67,6 +67,11 @@ pub fn Dag.new(node_count: Size, edges: [(Int, Int)]) -> Dag fails GraphError {
   Dag { node_count, edges, order, ranks }
 }
 
+// In a flow problem, each node has a vertex where machines arrive, and one where they leave. The
+// vertices are numbered in topological order.
+fn Dag.entrance(self, node: Int) -> Int { 2 * @ranks[node] }
+fn Dag.exit(self, node: Int) -> Int { 2 * @ranks[node] + 1 }
+
 // Whether the graph has this fault, and none that should be reported ahead of it.
 pub spec fn is_first_fault(node_count: Int, edges: [(Int, Int)], error: GraphError) -> Bool {
   if not is_small_enough(node_count, edges) { return error is :too_large }
@@ -110,29 +115,6 @@ spec fn is_ranking(node_count: Int, order: [Int], ranks: [Int]) -> Bool {
 spec fn leads_forward(edge: (Int, Int), ranks: [Int]) -> Bool {
   (from, to) = edge
   0 <= from < ranks.size and 0 <= to < ranks.size and ranks[from] < ranks[to]
-}
-
-// The nodes whose flags are set, in ascending order.
-fn flagged(flags: [Bool]) -> List<Int> {
-  claim is_ascending(result)
-  claim every node in result { 0 <= node < flags.size and flags[node] }
-  claim every node, is_set in flags {
-    if is_set { result.has(node) }
-  }
-
-  var nodes = List<Int>()
-  for node, is_set in flags {
-    if is_set { nodes.push(node) }
-  }
-
-  nodes
-}
-
-// Whether each number is less than all those after it.
-pub spec fn is_ascending(nodes: [Int]) -> Bool {
-  every later in 0..nodes.size {
-    every earlier in 0..later { nodes[earlier] < nodes[later] }
-  }
 }
 
 pub spec fn Dag.has_node(self, node: Int) -> Bool { 0 <= node < @node_count }

@@ -13,9 +13,6 @@ type Side = before | within | after
 // How many machines go along each edge, and a minimum cut that shows why fewer wouldn't do.
 type Traffic { flows: List<i128>, sides: List<Side> }
 
-fn Dag.entrance(self, node: Int) -> Int { 2 * @ranks[node] }
-fn Dag.exit(self, node: Int) -> Int { 2 * @ranks[node] + 1 }
-
 // Gives each node at least as many machines as its weight, with the fewest machines in all.
 fn Dag.least_traffic(self, weights: [Int]) -> Traffic {
   require weights.size == @node_count

@@ -11,6 +11,9 @@ import ../proofs/flow {
   inflow, outflow, one_arc_changes, totals_are_limited, totals_cover_each_arc,
 }
 
+// No balance or flow can be more than all of the supply.
+pub const max_amount: i128 = 1 << 93
+
 // The distance of a vertex that has no route to an unmet demand.
 const cut_off: u32 = 0xffff_ffff
 

@@ -2,9 +2,6 @@
 
 part of max_flow
 
-// No balance or flow can be more than all of the supply.
-pub const max_amount: i128 = 1 << 93
-
 // Whether the network lists each arc at both of its ends, and lists nothing else.
 spec fn lists_arcs(network: graph.Network, arcs: [(Int, Int)]) -> Bool {
   size = network.graph.node_count
