@@ -5,7 +5,7 @@
 // - max_flow finds the fewest machines and the unordered sets. It's proved, so its answers are used
 //   as they are.
 // - min_cost_flow finds the cheapest plan. It isn't proved, so its answers are only proposals, and
-//   each one is checked.
+//   checking.stet checks each one.
 
 pub module
 
@@ -16,7 +16,7 @@ part dag, sorting, sequences, lists
 part cover, paths, unordered, max_flow_problem
 
 // The plans, which use min_cost_flow.
-part plan, revision, costs, prices, routes, min_cost_problem
+part plan, revision, costs, prices, routes, min_cost_problem, checking
 
 part proofs/counting, proofs/floor, proofs/machines, proofs/partition, proofs/reach
 part proofs/revision, proofs/routes, proofs/sorting, proofs/starts, proofs/traffic, proofs/weight

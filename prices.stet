@@ -60,30 +60,3 @@ pub proof fn check_rules_out_cheaper_plans(
     plan_is_above_floor(dag, costs, mode, prices, machines, routes)
   }
 }
-
-// The floor under the plans with at most `limit` machines, once the prices have been checked.
-fn Dag.checked_floor(self, costs: Costs, mode: Mode, prices: Prices, limit: Int) -> i128 {
-  require costs.fits(self), prices.arriving.size == @node_count, prices.leaving.size == @node_count
-  claim @passes_check(costs, mode, prices, limit, result)
-
-  Prices { arriving, leaving, fee } = prices
-  if fee < 0 { panic("the proposed fee is negative") }
-  for edge, (from, to) in @edges {
-    if arriving[to] - leaving[from] > costs.edges[edge] {
-      panic("the proposed prices miss a cheap edge")
-    }
-  }
-
-  var floor = -fee * limit
-  for job in 0..@node_count {
-    invariant floor == range_list(0, job).sum(done => prices.share(costs, done)) - fee * limit
-
-    if mode == :ordinary and leaving[job] > arriving[job] {
-      panic("the proposed prices miss a cheap pass")
-    }
-
-    floor += min(arriving[job], fee + costs.start(job)) - max(leaving[job], -i128(costs.end(job)))
-  }
-
-  floor
-}

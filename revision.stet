@@ -10,13 +10,6 @@ pub spec fn busy(machines: [List<Int>]) -> [List<Int>] {
   machines.filter(jobs => not jobs.is_empty())
 }
 
-// Whether each machine's cost, and the total, are what's paid.
-pub spec fn Plan.has_exact_costs(self, costs: Costs) -> Bool {
-  @total == costs.of_plan(@machines, @all_routes())
-    and @machine_costs.size == @machines.size
-    and every at, jobs in @machines { @machine_costs[at] == costs.of_machine(jobs, @all_routes()) }
-}
-
 // Whether an edge is cheaper than another, or as cheap and no later in the list.
 pub spec fn Costs.prefers(self, edge: Int, other: Int) -> Bool {
   cost = @edges.get(edge) else return false

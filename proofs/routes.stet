@@ -42,3 +42,16 @@ proof fn obstacle_holds(
     :bottleneck(bottleneck) => paths_are_no_fewer(dag, machines, bottleneck)
   }
 }
+
+proof fn obstacle_holds_for_all(dag: Dag, mode: Mode, need: TooFewMachines) {
+  require dag.is_need(mode, need)
+  claim dag.needs_at_least(mode, need.needed)
+
+  prove every machines: List<List<Int>> {
+    every routes: List<List<Int>> {
+      if dag.is_plan(mode, machines, routes) { machines.size >= need.needed }
+    }
+  } by {
+    obstacle_holds(dag, mode, need, machines, routes)
+  }
+}
