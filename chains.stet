@@ -6,6 +6,10 @@
 //   as they are.
 // - min_cost_flow finds the cheapest plan. It isn't proved, so its answers are only proposals, and
 //   checking.stet checks each one.
+//
+// A `panic` marks something that isn't proved: a check in checking.stet, or a place where
+// min_cost_flow would have to give up. What's proved isn't checked again. An `else never` can't be
+// reached, and is only there because an optional has to be unwrapped.
 
 pub module
 

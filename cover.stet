@@ -48,7 +48,6 @@ pub fn Dag.fewest_chains(self) -> ChainCover {
   chains = @link_up(previous)
   unordered = @nodes_within(traffic.sides)
   proof starts_match_cut(self, needs, traffic, previous, unordered)
-  if chains.size != unordered.size { panic("the solver's chains aren't the fewest") }
   ChainCover { chains, unordered }
 }
 

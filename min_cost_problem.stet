@@ -111,10 +111,10 @@ fn MinCostProblem.passing(self, flows: [Int]) -> List<Int> {
 // Turns the vertices' prices into ones for the real costs. Either way of rounding keeps each even
 // difference exact. An idle machine's gain becomes a fee of 0 one way, and of 1 the other.
 fn MinCostProblem.halved(self, prices: [i128], rounding: Round) -> Prices {
-  halves = prices.map(price => {
-    (price - prices[@depot_entrance()]).div_round(2, rounding) else panic("a half fits")
-  })
+  base = prices[@depot_entrance()]
 
+  // Half of an i128 always fits in one.
+  halves = prices.map(price => (price - base).div_round(2, rounding) else never)
   Prices {
     arriving: List.filled_by(@dag.node_count, job => halves[@entrance(job)]),
     leaving: List.filled_by(@dag.node_count, job => halves[@exit(job)]),

@@ -69,10 +69,6 @@ pub fn Dag.fewest_paths(self) -> PathCover {
   paths = @link_up(previous)
   bottleneck = @bottleneck_at(is_member)
   proof starts_match_bottleneck(self, routing.flows, is_member, is_used_up, previous, bottleneck)
-  if paths.size != bottleneck.nodes.size - bottleneck.predecessors.size {
-    panic("the solver's paths aren't the fewest")
-  }
-
   PathCover { paths, bottleneck }
 }
 

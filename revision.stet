@@ -104,6 +104,8 @@ pub fn Dag.revised_plan(
   if machines.size <= (available else cheapest.machines.size)
       and @direct_routes(costs, machines) is some(routes) {
     proof sorted_partition_ascends(self, machines)
+
+    // This is called for the costs. Its checks can't fail here, since direct_routes is proved.
     machine_costs = machines.map(jobs => @checked_cost(costs, :strict, jobs, routes))
     total = machine_costs.sum()
     prove total == costs.of_plan(machines, routes.listed())

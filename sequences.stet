@@ -57,7 +57,7 @@ fn Dag.link_up(self, previous: [Int?]) -> List<List<Int>> {
     if previous[node] is some(before) {
       sequence_of[node] = sequence_of[before]
       edit sequence = sequences[sequence_of[node]]
-      if sequence.last() != before { panic("two nodes follow the same one") }
+      prove sequence.last() == before
       sequence.push(node)
     } else {
       sequence_of[node] = sequences.size

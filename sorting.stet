@@ -33,7 +33,8 @@ fn topological_ranking(node_count: Size, edges: [(Int, Int)]) -> Ranking fails G
   claim never panics
   claim terminates
 
-  links = graph.Graph.from_edges(node_count, edges) else panic("the edges were checked")
+  // The graph package accepts any graph that meets the requirements above.
+  links = graph.Graph.from_edges(node_count, edges) else never
   var sorter = Sorter {
     marks: List.filled(node_count, Mark.unseen),
     passed: List<Size>.filled(node_count, 0),
@@ -85,7 +86,9 @@ fn Sorter.search_from(edit self, links: graph.Graph, start: Int) fails GraphErro
     @passed[node] += found
     next = Int(successors[@passed[node]])
     if @marks[next] == :on_trail {
-      fail :cycle(@trail[(@trail.find(next) else panic("it's marked"))..])
+      // A node only has that mark while it's on the trail.
+      cycle_start = @trail.find(next) else never
+      fail :cycle(@trail[cycle_start..])
     }
 
     @enter(next)

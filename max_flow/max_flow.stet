@@ -85,7 +85,8 @@ pub fn route(take balances: List<i128>, arcs: [(Int, Int)]) -> Routing {
   claim never panics
   claim terminates
 
-  network = graph.Network.undirected(balances.size, arcs) else panic("the network is too large")
+  // The graph package accepts any network that is_solvable does.
+  network = graph.Network.undirected(balances.size, arcs) else never
   var preflow = Preflow {
     flows: List.filled(arcs.size, i128(0)),
     distances: List.filled(balances.size, u32(0)),

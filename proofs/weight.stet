@@ -24,6 +24,28 @@ spec fn charge(dag: Dag, flows: [i128], nodes: [Int], count: Int, node: Int) -> 
   outflow(dag.edges, flows, count, node)
 }
 
+proof fn no_set_outweighs_traffic(dag: Dag, weights: [Int], traffic: Traffic) {
+  require dag.is_least(weights, traffic)
+  claim dag.none_is_heavier(dag.new_machines(weights, traffic.flows), weights)
+
+  // A machine makes one more visit than it makes moves.
+  flows = traffic.flows
+  visits = range_list(0, dag.node_count).sum(node => load(dag, weights, flows, node))
+  flow.inflows_add_up(dag.edges, flows, flows.size, dag.node_count)
+  prove every node in 0..dag.node_count {
+    load(dag, weights, flows, node)
+      == inflow(dag.edges, flows, flows.size, node)
+        + max(weights[node] - dag.arriving(flows, node), 0)
+  }
+
+  prove dag.new_machines(weights, flows) == visits - flows.sum()
+  prove every nodes: List<Int> {
+    if dag.is_unordered(nodes) { weight_of(nodes, weights) <= visits - flows.sum() }
+  } by {
+    machines_outweigh(dag, weights, flows, nodes)
+  }
+}
+
 proof fn machines_outweigh(dag: Dag, weights: [Int], flows: [i128], nodes: [Int]) {
   require weights.size == dag.node_count, flows.size == dag.edges.size
   require every flow in flows { flow >= 0 }
