@@ -19,7 +19,6 @@ fn Dag.checked_plan(self, costs: Costs, mode: Mode, limit: Int, take proposal: P
 
   machine_costs = machines.map(jobs => @checked_cost(costs, mode, jobs, routes))
   total = machine_costs.sum()
-  prove total == costs.of_plan(machines, routes.listed())
   if total != @checked_floor(costs, mode, prices, limit) {
     panic("the proposed plan isn't the cheapest")
   }

@@ -179,6 +179,7 @@ fn Dag.next_jobs(self, machines: [List<Int>]) -> List<Int?> {
 
   var next_jobs = List<Int?>.filled(@node_count, none)
   for done, jobs in machines {
+    // The earlier machines' jobs have their next ones.
     invariant every earlier in machines[..done] {
       every at, job in earlier { next_jobs[job] == earlier.get(at + 1) }
     }
@@ -191,6 +192,7 @@ fn Dag.next_jobs(self, machines: [List<Int>]) -> List<Int?> {
 
     proof sequence_repeats_no_node(self, machines, done)
     for at, job in jobs {
+      // This machine shares none of those jobs, so it leaves them alone.
       invariant every earlier in machines[..done] {
         every place, other in earlier { next_jobs[other] == earlier.get(place + 1) }
       }

@@ -56,9 +56,7 @@ fn Dag.link_up(self, previous: [Int?]) -> List<List<Int>> {
     proof next_may_start(self, previous, rank)
     if previous[node] is some(before) {
       sequence_of[node] = sequence_of[before]
-      edit sequence = sequences[sequence_of[node]]
-      prove sequence.last() == before
-      sequence.push(node)
+      sequences[sequence_of[node]].push(node)
     } else {
       sequence_of[node] = sequences.size
       sequences.push([node])

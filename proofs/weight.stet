@@ -38,7 +38,6 @@ proof fn no_set_outweighs_traffic(dag: Dag, weights: [Int], traffic: Traffic) {
         + max(weights[node] - dag.arriving(flows, node), 0)
   }
 
-  prove dag.new_machines(weights, flows) == visits - flows.sum()
   prove every nodes: List<Int> {
     if dag.is_unordered(nodes) { weight_of(nodes, weights) <= visits - flows.sum() }
   } by {
