@@ -1,11 +1,14 @@
 # chains
-A Stet package that covers an acyclic graph with the fewest chains, and finds the largest set of nodes
-of which none reaches another. If an edge means that one job can follow another on the same machine,
-the chains are a plan for the fewest machines, and the set shows why fewer won't do. Given costs, it
-also finds the cheapest plan.
+This Stet package shares out jobs among as few machines as possible. You give it an acyclic graph in which
+each node is a job, and an edge means that one job can follow another on the same machine. It returns a
+chain of jobs for each machine, along with evidence that fewer machines won't do. If you give it costs, it
+finds the cheapest plan, and it can keep your current plan unless a change saves money.
 
-Add it with `stet add PATH/TO/chains you/chains`. Nodes are numbered from 0, so keep their names in a
-list of your own.
+## Getting started
+To see it work, run `stet run demo/main.stet` in this folder. The demo plans a day in a print shop.
+
+To use it in your own project, run `stet add PATH/TO/chains you/chains` there. Each example on this page is
+a whole program, which you can save as src/main.stet and start with `stet run src/main.stet`.
 
 ```stet
 import you/chains { Dag }
@@ -26,20 +29,28 @@ fn main() {
 }
 ```
 
-| Call | What it returns |
-|-|-|
-| `Dag.new(node_count, edges)` | The graph. Edges may repeat, and `node_count` is a Size, so passing a negative Int panics. It fails with `:no_such_node(edge, node)`, with `:cycle(nodes)`, or with `:too_large` above 2^29 nodes or edges. |
-| `dag.fewest_chains()` | The fewest `chains` in which each member reaches the next by one or more edges, and as many `unordered` nodes. No chain can hold two of those, so each half shows that the other is best. |
-| `dag.fewest_paths()` | The stricter mode: the fewest `paths` in which each member has an edge to the next. Its `bottleneck` has some `nodes` and all their direct `predecessors`. Only one node can follow each predecessor, so the rest have to start paths, and that's how many paths there are. |
-| `dag.heaviest_unordered(weights)` | The unordered `nodes` with the greatest total `weight`, which is an i128. It takes one Int for each node, and panics on a list of another size. A node whose weight isn't positive is never chosen. |
-| `dag.cheapest_plan(costs, mode, available)` | The cheapest plan, in either mode, with the fewest machines or with at most those available. See below. |
-| `dag.revised_plan(costs, current, available)` | The cheapest `plan` in the stricter mode, which is your current one unless a change saves money, and whether that `is_kept`. See below. |
+`Dag.new(node_count, edges)` builds the graph. Nodes are numbered from 0, so keep their names in a list of
+your own, and edges may repeat. It fails with `:too_large` above 2^29 nodes or edges, or else with
+`:no_such_node(edge, node)` for the first edge to a missing node, or else with `:cycle(nodes)`. A negative
+`node_count` panics.
 
-Sets are in ascending order, and chains and paths are in order of their first nodes. Where several
-answers are equally good, the same input always gets the same one, though another version of the
-package may choose differently. demo/main.stet is a longer example, with named jobs.
+`fewest_chains` works in the *ordinary mode*, where a machine may take one or more edges to its next job,
+and pass jobs that other machines do. It returns the fewest `chains`, and just as many `unordered` nodes, of
+which none reaches another. No chain can hold two of those, so each half shows that the other is best.
 
-## The cheapest plan
+`fewest_paths` works in the *stricter mode*, where each job needs an edge to the next. It returns the fewest
+`paths`, and a `bottleneck` that has some `nodes` and all their direct `predecessors`. Only one node can
+follow each predecessor, so the rest have to start paths, and that's how many paths there are.
+
+`heaviest_unordered(weights)` finds the heaviest set of jobs that could all be active at once. It returns
+the unordered `nodes` with the greatest total `weight`, which is an i128. It takes any Int for each node,
+and panics on a list of another size. A node whose weight isn't positive is never chosen.
+
+Sets are in ascending order, and chains, paths and machines are in order of their first jobs. Where several
+answers are equally good, the same input always gets the same one, though another version of the package
+may choose differently.
+
+## Finding the cheapest plan
 ```stet
 import you/chains { Costs, Dag }
 
@@ -63,26 +74,23 @@ A list of the wrong length panics, even an empty one, and `costs.fits(dag)` test
 
 Each machine pays the start cost of its first job, the end cost of its last, and every edge that it
 travels in between, even if another machine pays for that edge too. It travels nowhere before its first
-job or after its last. In the `:ordinary` mode, which is the default, it takes one or more edges to its
-next job, and may pass jobs that other machines do. In the `:strict` mode it takes one.
+job or after its last. The mode is `:ordinary` unless you pass `:strict`.
 
 Without `available`, the plan is the cheapest of those with the fewest machines. With it, the plan is the
 cheapest with at most that many, and has the fewest machines among equally cheap ones. If that's too few,
 the call fails with `TooFewMachines`, which has the number `needed`, and as its `evidence` either
 `:unordered(nodes)` or `:bottleneck(bottleneck)`.
 
-| In a plan | What it is |
-|-|-|
-| `machines` | Each machine's jobs, in order of their first jobs. |
-| `route_after(job)` | The edges from that job to its machine's next, by their positions in your list. There are none after a last job. It panics unless `0 <= job < plan.job_count`. |
-| `machine_costs`, `total` | What each machine pays, and the sum. They're i128s, which hold any total exactly. |
-| `prices` | The evidence: a `fee`, and two figures for each job, in `arriving` and `leaving`. These are i128s too. |
-
-A route is only listed when you ask for it, because all of them together can be far larger than the
-graph. 20,000 jobs can send 6,666 machines down the same 6,665 edges.
+A plan lists each machine's jobs in `machines`, what each one pays in `machine_costs`, and the sum in
+`total`. Those costs are i128s, which hold any total exactly. `route_after(job)` returns the edges from that
+job to its machine's next, by their positions in your list, and there are none after a last job. It panics
+unless `0 <= job < plan.job_count`. A route is only listed when you ask for it, because all of them together
+can be far larger than the graph.
 
 ### Checking that no plan is cheaper
-Let `allowed` be the number of machines that you said were available, or else the number in the plan.
+A plan's `prices` let you confirm for yourself that it's the cheapest. They have a `fee`, and two figures for
+each job, in `arriving` and `leaving`, all of which are i128s. Let `allowed` be the number of machines that
+you said were available, or else the number in the plan, and check these five things.
 
 1. Each job is on one machine, there are at most `allowed` machines, each route leads to the next job,
    and the costs add up to `total`.
@@ -99,7 +107,7 @@ charged at least its share. So no plan costs less than the sum of the shares, le
 machine, and by 2 that's lowest with all `allowed` of them. Step 5 says that this plan costs just that,
 which a dearer plan can't with any prices.
 
-The first plan above costs (1 + 1 + 4 + 1) + (2 + 2 + 8 + 1) = 20. It has 2 machines, and its fee is 6.
+The first plan in the example above costs (1 + 1 + 4 + 1) + (2 + 2 + 8 + 1) = 20. It has 2 machines, and its fee is 6.
 
 | Job | Start cost | End cost | `arriving` | `leaving` | Share |
 |-|-|-|-|-|-|
@@ -149,104 +157,64 @@ machines in order of their first jobs, and prices that pass the check. Too few m
 costs of the wrong length, are treated as they are by `cheapest_plan`.
 
 ## Speed
-All the searches are flow problems on the graph's own edges. The transitive closure is never built,
-so memory is linear, and nothing is recursive. On bench/main.stet's twelve shapes, with a million
-nodes and up to three million edges, one core took these times, in about 600 MB:
+Memory grows in proportion to the graph, and nothing is recursive. On one core, `fewest_chains` and
+`fewest_paths` took at most 10 seconds on the benchmark's graphs of a million nodes, in about 600 MB.
+`heaviest_unordered` took 3 to 24 seconds on most of them.
 
-| Call | Seconds |
-|-|-|
-| `Dag.new` | 0.1 to 0.4 |
-| `fewest_chains` | 0.6 to 10 |
-| `fewest_paths` | 0.4 to 5 |
-| `heaviest_unordered`, with random weights | 3 to 24, but 49 and 117 for long chains with many edges between them |
+`cheapest_plan` takes about a second or less for 80,000 jobs in a regular timetable, in two shifts or
+through a depot, even with uneven costs and spare machines. It takes up to about 4 seconds for 800,000 jobs
+in small separate groups, or for two shifts with 8 million edges. A timetable of 5,000 trips with 11 million
+edges took 6 seconds and 1.5 GB. `revised_plan` takes little longer than `cheapest_plan`.
 
-**Some graphs take quadratic time, with or without weights,** so set a CPU limit if the graph comes from
-someone else. The ones that are known are long, narrow strips in which many machines have to go a long
-way, and the order of the edges matters. bench/worst.stet has the slowest found for two of the calls:
+**No time is guaranteed, and some graphs take quadratic time,** so set a CPU limit if the graph comes from
+someone else. That mostly happens when many machines have to go a long way, and the order of the edges can
+matter. These shapes are known to be slow. Only the ordinary mode lets a machine pass jobs, so the
+path, the timetable, the comb and the hourglass are only slow to plan in that mode.
 
-| Call | Nodes | Seconds | With twice the nodes |
+| Call | Shape | Jobs | Seconds |
 |-|-|-|-|
-| `fewest_chains` | 80,000 | 2.5 | 10 |
-| `heaviest_unordered`, with weights that fall and then rise | 60,000 | 31 | 117 |
+| `fewest_chains` | A long, narrow strip in which many machines go a long way | 80,000, and twice that | 2.5 and 10 |
+| `heaviest_unordered` | A long, narrow strip whose weights fall and then rise | 60,000, and twice that | 31 and 117 |
+| `heaviest_unordered` | Long chains with many edges between them, and random weights | 1,000,000 | 49 to 117 |
+| `cheapest_plan` | A path or a regular timetable whose edges have negative costs, with a machine available for every job | 40,000 | 15 to 19 |
+| `cheapest_plan` | That timetable, twice as long | 80,000 | 58 |
+| `cheapest_plan` | A comb, which is a path that machines join all along its first half and leave all along its second | 40,000 | 14 |
+| `cheapest_plan` | An hourglass, in which a third of the jobs lead through one long path to another third | 100,000 | 17 |
+| `cheapest_plan` | The subsets of 17 things, where adding each costs twice as much as adding the one before | 131,072 | 15 |
+| `cheapest_plan` | 4,000 separate days of 100 jobs, with 2 million edges, random costs and spare machines | 400,000 | 13 |
 
-`cheapest_plan` took these times on one core. The first figure is with equal costs and the fewest machines.
-The second is the slowest of those with random costs up to 1,000, start and end costs, or spare machines.
+To time your own machine, run `stet build bench/plans.stet -o tmp/plans` and then `tmp/plans 20000`.
+bench/main.stet times the calls that take no costs, and bench/worst.stet times the two strips.
 
-| Graph | Seconds | At worst |
-|-|-|-|
-| A regular timetable of 80,000 jobs, each of which leads to the next 5 | 0.1 | 1.1 |
-| 20,000 jobs, each of which leads to the next 50, or to those 20 to 39 further on | 0.1 | 1.1 |
-| Two shifts of 40,000 jobs, with 5 edges from each early job | 0.1 | 0.6 |
-| Two shifts of 4,000 jobs, with 8 million edges | 1 | 4 |
-| A depot, with 40,000 jobs before it and 40,000 after | 0.1 | 0.5 |
-| 800,000 jobs, in separate groups of four or rounds of ten | 0.7 | 4.4 |
-| A million jobs with no edges | 0.3 | 0.7 |
-| 4,000 separate days of 100 jobs, with 2 million edges | 0.4 | 13 |
-
-bench/plans.stet tries more shapes, with costs that are positive, negative, zero and huge, and with the
-fewest machines and spare ones.
-
-| Graph | Seconds, in the ordinary mode | In the stricter mode |
-|-|-|-|
-| A timetable of 1,000 trips, with 451,700 edges | 0.2 | 0.2 |
-| 20,000 jobs with about 100,000 edges, in seven irregular shapes, with positive costs | 0.1 to 0.6 | 0.1 to 0.3 |
-| The same, with the other costs | up to 3 | up to 0.4 |
-| 20,000 jobs in a path, a grid, a comb or a regular timetable | up to 6 | up to 0.1 |
-| 20,000 jobs in two shifts, through a depot or in rounds of ten | up to 0.1 | up to 0.1 |
-
-That whole benchmark ran in 85 MB. A timetable of 5,000 trips with 11 million edges took 6 s and 1.5 GB,
-and a random graph of 200,000 jobs with a million edges took 9 s and 240 MB.
-
-**Its time isn't guaranteed, and is about quadratic when many machines go a long way,** which they can only
-do by passing jobs, in the ordinary mode. These shapes are known to be slow, and the last one in either mode:
-
-| Shape | Jobs | Seconds |
-|-|-|-|
-| A path or a regular timetable whose edges have negative costs, with a machine available for every job | 40,000 | 15 to 19 |
-| That timetable, twice as long | 80,000 | 58 |
-| A comb, which is a path that machines join all along its first half and leave all along its second | 40,000 | 14 |
-| An hourglass, in which a third of the jobs lead through one long path to another third | 100,000 | 17 |
-| The subsets of 17 things, where adding each costs twice as much as adding the one before | 131,072 | 15 |
-
-`revised_plan` calls `cheapest_plan`, and then sorts your machines and makes one pass over the edges. That
-takes little time beside finding the plan.
-
-## What's proved
-These hold for every input.
-
-**`Dag.new`, `fewest_chains`, `fewest_paths`, `heaviest_unordered` and `route_after` always end, and never
-panic,** provided that `heaviest_unordered` gets one weight for each node, and `route_after` gets a job.
-
-`Dag.new` accepts a graph just when it has no fault, and then the Dag has just the nodes and edges that
-it was given. A refusal names a real fault: the graph's size, or else its first edge to a missing node,
-or else a cycle.
-
-For `fewest_chains`, `fewest_paths` and `heaviest_unordered`:
-- Every node is in exactly one chain, no chain is empty, and each member reaches the next. The same
-  goes for the paths, where each member has an edge to the next.
-- No member of the unordered set reaches another, and the set has as many nodes as there are chains.
-- No cover has fewer chains, no unordered set is larger, and no cover by direct edges has fewer paths.
+## What's proved, and what's only tested
+**These things are proved for every input:**
+- `Dag.new`, `fewest_chains`, `fewest_paths`, `heaviest_unordered` and `route_after` always end and never
+  panic, provided that `heaviest_unordered` gets one weight for each node, and `route_after` gets a job.
+- `Dag.new` accepts a graph just when it has no fault, and keeps its nodes and edges as they were given. A
+  refusal names a real fault, in the order given above.
+- Every node is in exactly one chain, no chain is empty, each member reaches the next, and no cover has
+  fewer chains. The same goes for the paths, where each member has an edge to the next.
+- No member of the unordered set reaches another, the set has as many nodes as there are chains, and no
+  such set is larger.
 - The bottleneck's predecessors are just the nodes that have an edge to one of its nodes, and the number
   of paths is the number of its nodes less the number of those.
-- No member of the heaviest set reaches another, its weight is the sum of theirs, and no unordered
-  set weighs more. Every member's weight is positive.
-- Sets are in ascending order, and chains and paths are in order of their first nodes.
-
-For `cheapest_plan` and `revised_plan`:
-- A request is only refused when too few machines are available for any plan. The refusal gives the fewest
+- No member of the heaviest set reaches another, each has a positive weight, and no unordered set weighs
+  more. Its weight is the sum of theirs.
+- Those sets, chains and paths are in the order given above.
+- A plan is only refused when too few machines are available for any plan. The refusal gives the fewest
   that would do, and shows why by an unordered set, or in the stricter mode by a bottleneck.
-- If a plan passes the check under "Checking that no plan is cheaper", then no allowed plan is cheaper,
-  whoever made the prices.
+- If a plan passes the check of its prices, then no allowed plan is cheaper, whoever made the prices.
 
-**`cheapest_plan` checks the next four rules on every call,** and panics if its solver has broken one. So
-it's proved that any plan you get keeps them, but not that you get a plan:
+**These rules are checked on every call of `cheapest_plan`.** Its search isn't proved, so it checks what the
+search proposes, and panics if that's wrong. It's proved that any plan you get keeps these rules, but not
+that you get a plan:
 - Every job is on exactly one machine, and the machines are in order of their first jobs. Each route leads
   from its job to the next, by one edge in the stricter mode, and there's none after a last job.
 - Each machine's cost, and the total, are exactly what's paid.
 - It has no more machines than are available. If that's left out, no plan has fewer.
 - No allowed plan is cheaper, or as cheap with fewer machines, and its prices pass the check.
 
-`revised_plan` makes the same checks. Whenever it returns a plan:
+`revised_plan` makes the same checks, and whenever it returns a plan, these things are proved too:
 - If your plan was kept, the machines are just those of yours that have jobs, each with its jobs in your
   order. Each edge is the earliest of the cheapest between its two jobs.
 - If it wasn't, the plan is the one from `cheapest_plan`, in every part.
@@ -254,32 +222,26 @@ it's proved that any plan you get keeps them, but not that you get a plan:
 - Either way, the total is that of `cheapest_plan`, and the plan keeps the four rules above, except that a
   kept plan may have more machines than an equally cheap one, up to the number available.
 
-## Where the proofs stop
-- They don't say how long a call takes, or how much memory it needs. A call that runs out of memory
-  gets no answer, and one that's proved to end may still be very slow (see Speed).
-- They take the claims of Stet's standard library and its graph package as given. Those are proved
-  separately, apart from a few that are only assumed, such as that a sort only asks for the keys of
-  the items that it was given.
-- A caller's `claim never panics` can rely on them, but Stet refuses these calls under the caller's
-  `must not panic`. Use `must only panic explicitly` there, with that claim on the function that calls.
-  That claim can't cover a call of `cheapest_plan` or `revised_plan`.
+**These things are only tested:**
+- The tests find that `cheapest_plan` and `revised_plan` end and return a plan when there are enough
+  machines. A bug in their search would be a panic or a hang, though never a wrong plan.
+- They check that the claims mean what the spec does, by comparing answers with exhaustive searches on small
+  graphs, with another solver on larger ones, and with known answers on graphs of up to a million nodes.
+  They have their own copy of the check of prices, and a model of when a current plan is kept.
+- They hold large requests to time limits, and some plans to a memory limit. That would catch a change to
+  quadratic time on those shapes, but not a slowdown of a few times. The figures under Speed were measured
+  by hand, and no search has been run on a graph that's near the limit of 2^29.
+- They check that the two limits are 2^29, that a wrong list or job panics, and the wording of a refusal.
 
-## What's only tested
-- **That `cheapest_plan` and `revised_plan` end, and return a plan** when there are enough machines, even
-  for a current plan that's out of date. Their solver isn't proved, so a bug there would be a panic or a
-  hang, though never a wrong plan.
-- **Speed.** The scripts in test/ run graphs of up to a million nodes, with their nodes and edges in
-  regular and in random orders, and with equal and unequal weights. They're there to catch a change to
-  quadratic time on those shapes, and wouldn't notice a slowdown of a few times. Plans are run on 1,000
-  trips and on 20,000 jobs, within 90 s and 150 MB each. Regular timetables, two shifts, a depot and
-  separate parts are run on up to a million jobs within 10 s each, and with drawn costs and spare machines
-  within 30 s. A revision may take a second more than three times as long as the plan alone. Other memory,
-  and the times under Speed, were measured by hand.
-  No search has been run on a graph that's near the limit of 2^29.
-- **That the claims mean what the spec does.** The answers are compared with exhaustive searches on all
-  graphs of up to five nodes (four with weights) and on random ones, with another solver on weighted
-  graphs of up to 120 nodes, and with known answers on the large graphs. Plans are compared with
-  exhaustive searches on up to nine jobs, for every number of machines, and with another solver on the
-  timetable. The tests have their own copy of the check above. Revisions are compared with a model, for
-  every possible current plan on drawn graphs of up to seven jobs, and for damaged copies of those.
-- That the two limits are 2^29, and the wording of a refusal.
+The proofs say nothing of time or memory, and a call that runs out of memory gets no answer. They take the
+claims of Stet's standard library and its graph package as given. Those are proved separately, apart from a
+few that are only assumed.
+
+Your own `claim never panics` can rely on these proofs, unless it covers a call of `cheapest_plan` or
+`revised_plan`. Stet refuses the package's calls under `must not panic`, so use
+`must only panic explicitly`, with that claim on the function that calls.
+
+## Working on the package
+Start at chains.stet, which says how the files fit together. `stet test` runs the tests, most of which are
+in tests/, and `stet test --scripts` also runs the large requests in test/. `stet prove` proves the claims.
+NOTES.md has the rules that every change must keep.

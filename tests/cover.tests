@@ -51,3 +51,12 @@ test "larger random graphs have as many chains as unordered nodes" (seed: u32) {
   var rng = random.new(seed)
   _ = checked_width(model.random_sample(edit rng, 80))
 }
+
+test "README's first example has the chains, paths and sets that it shows" {
+  dag = Dag.new(5, [(0, 2), (1, 2), (2, 3), (2, 4)])
+  expect dag.fewest_chains() == ChainCover { chains: [[0, 2, 3], [1, 4]], unordered: [0, 1] }
+  expect dag.fewest_paths().paths == [[0], [1, 2, 3], [4]]
+
+  heaviest = dag.heaviest_unordered([3, 2, 6, 1, 7])
+  expect heaviest.nodes == [3, 4] and heaviest.weight == 8
+}
